@@ -1,0 +1,38 @@
+// Sets of six-bit labels. A set fits in one word, so an operation handles all its members at once.
+
+pub const width = 6
+
+pub type Label = Int where 0 <= it <= 63
+
+// Bit n is set if the label n is a member.
+pub type LabelSet = u64
+
+// Item n is the set of the labels that have a 1 in binary place n.
+const with_one_in_place: [LabelSet; width] = [
+  0xaaaa_aaaa_aaaa_aaaa,
+  0xcccc_cccc_cccc_cccc,
+  0xf0f0_f0f0_f0f0_f0f0,
+  0xff00_ff00_ff00_ff00,
+  0xffff_0000_ffff_0000,
+  0xffff_ffff_0000_0000,
+]
+
+pub fn only(label: Label) -> LabelSet { u64(1) << label }
+
+pub fn has(set: LabelSet, label: Label) -> Bool { (set & only(label)) != 0 }
+
+// Returns the exclusive-or of all the members.
+pub fn xor_all(set: LabelSet) -> Label {
+  var total: Label = 0
+  for place in 0..width {
+    total |= ((set & with_one_in_place[place]).count_ones() & 1) << place
+  }
+
+  total
+}
+
+// These two facts define the exclusive-or of a set, with no mention of the masks above.
+pub proof fn xor_all_is_exclusive_or(set: LabelSet, label: Label) {
+  claim xor_all(0) == 0
+  claim xor_all(set ^ (u64(1) << label)) == xor_all(set) ^ label
+}

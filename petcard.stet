@@ -1,0 +1,68 @@
+// Keeps a mechanical pet's changing mood on one punched card, by only adding holes.
+//
+// A card's positions are labeled 1 to 63, and its mood is the exclusive-or of the punched labels.
+
+pub module
+
+must not panic
+
+import ./labels
+
+// For a number from outside, `Mood.of(n)` and `Position.of(n)` return none if it's out of range.
+pub type Mood = Int where 0 <= it <= 63
+
+// A position's number is also its label.
+pub type Position = Int where 1 <= it <= 63
+
+// A set of positions. Bit n stands for position n, so bit 0 is never set.
+pub type Holes { pub readonly bits: u64 } where (bits & 1) == 0
+
+// The order doesn't matter, and a position that's listed twice is still one hole.
+pub fn Holes.at(positions: [Position]) -> Holes {
+  claim every position: Position { result.has(position) == positions.has(position) }
+
+  var holes = Holes { bits: 0 }
+  for position in positions { holes.bits |= labels.only(position) }
+  holes
+}
+
+// Returns none if bit 0 is set. No card has that position, so the bits are likely to be shifted by
+// one, and would read as the wrong mood.
+pub fn Holes.from_bits(bits: u64) -> Holes? {
+  claim if bits % 2 == 0 { result?.bits == bits } else { result is none }
+
+  if (bits & 1) == 0 { Holes { bits } } else { none }
+}
+
+pub fn Holes.has(self, position: Position) -> Bool { labels.has(@bits, position) }
+
+pub fn Holes.count(self) -> Int { @bits.count_ones() }
+
+// Lists the positions in ascending order.
+pub fn Holes.positions(self) -> List<Position> {
+  var positions = List<Position>()
+  for position in 1..=63 {
+    if @has(position) { positions.push(position) }
+  }
+
+  positions
+}
+
+// A card is nothing but its holes, so no answer can depend on its history.
+pub type Card { pub readonly holes: Holes }
+
+// Returns a blank card.
+pub fn Card.new() -> Card {
+  claim result.holes.bits == 0 and result.mood() == 0
+
+  Card { holes: Holes { bits: 0 } }
+}
+
+// Returns the card that a visitor handed in. Every set of holes is a valid card.
+pub fn Card.from_holes(holes: Holes) -> Card {
+  claim result.holes == holes
+
+  Card { holes }
+}
+
+pub fn Card.mood(self) -> Mood { labels.xor_all(@holes.bits) }
