@@ -21,6 +21,27 @@ pub fn only(label: Label) -> LabelSet { u64(1) << label }
 
 pub fn has(set: LabelSet, label: Label) -> Bool { (set & only(label)) != 0 }
 
+pub fn lowest(set: LabelSet) -> Label? {
+  claim if result is some(label) { has(set, label) } else { set == 0 }
+
+  Label.of(set.trailing_zeros())
+}
+
+// Returns the set of `member ^ label` for every member. Flipping one binary place of each member
+// swaps neighboring blocks of the word's bits.
+pub fn xor_each(set: LabelSet, label: Label) -> LabelSet {
+  claim every member in 0..64 { has(result, member) == has(set, member ^ label) }
+
+  var moved = set
+  for place in 0..width {
+    block = label & (1 << place)  // This is 0, and nothing moves, if the place isn't flipped.
+    upper = with_one_in_place[place]
+    moved = ((moved & upper) >> block) | ((moved & ~upper) << block)
+  }
+
+  moved
+}
+
 // Returns the exclusive-or of all the members.
 pub fn xor_all(set: LabelSet) -> Label {
   var total: Label = 0

@@ -1,0 +1,59 @@
+import random
+import ./model
+
+fn set_of(members: [Int]) -> LabelSet {
+  var set: LabelSet = 0
+  for member in members { set |= u64(1) << member }
+  set
+}
+
+// `available` is in ascending order.
+fn expect_same_as_model(available: [Int]) {
+  for difference, count in model.fewest_counts(available) {
+    expected = if count is some(size) {
+      model.first_subset(available, size, difference)
+    } else {
+      none
+    }
+
+    expect fewest_labels(set_of(available), difference) == expected.map(subset => set_of(subset))
+  }
+}
+
+test "one label beats two, and two beat three" {
+  expect fewest_labels(set_of([1, 2, 4, 7, 8, 15]), 7) == set_of([7])
+  expect fewest_labels(set_of([1, 2, 4, 8, 15]), 7) == set_of([8, 15])
+  expect fewest_labels(set_of([1, 2, 4, 8]), 7) == set_of([1, 2, 4])
+}
+
+test "a tie goes to the set with the lowest label" {
+  expect fewest_labels(set_of([1, 3, 4, 6]), 7) == set_of([1, 6])
+}
+
+test "a difference can take six labels" {
+  single_bits = set_of([1, 2, 4, 8, 16, 32])
+  expect fewest_labels(single_bits, 63) == single_bits
+}
+
+test "31 labels aren't enough if they all lack a bit" {
+  expect fewest_labels(set_of(List.filled_by(31, n => n + 1)), each(32..64)) is none
+}
+
+test "it agrees with the model on every set of three-bit labels" {
+  members = each(0..128)
+  expect_same_as_model([1, 2, 3, 4, 5, 6, 7].filter(label => ((members >> (label - 1)) & 1) == 1))
+}
+
+test "it agrees with the model on sets of every size" {
+  size = each(0..=63)
+  var rng = random.new(size)
+
+  // Small sets get more tries, since they have the long answers and the refusals.
+  for _ in 0..(if size <= 16 { 50 } else { 10 }) {
+    expect_same_as_model(rng.sample(List.filled_by(63, n => n + 1), size).sorted())
+  }
+}
+
+test "it agrees with the model on generated sets" (members: List<Label>) {
+  expect_same_as_model(List.filled_by(63, n => n + 1).filter(label => members.has(label)))
+}

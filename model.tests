@@ -1,0 +1,40 @@
+// A slow, plain version of the code, written from the specification. It uses nothing of the
+// package.
+
+pub fn xor_of(labels: [Int]) -> Int {
+  var total = 0
+  for label in labels { total ^= label }
+  total
+}
+
+// Item n is the fewest of `labels` whose exclusive-or is n, or none if no subset has it. Each label
+// in turn is either taken or left.
+pub fn fewest_counts(labels: [Int]) -> List<Int?> {
+  var counts = List<Int?>.filled(64, none)
+  counts[0] = 0
+  for label in labels {
+    without_label = copy counts
+    for total, known in without_label {
+      count = known else continue
+      if counts[total ^ label] is some(best) and best <= count + 1 { continue }
+      counts[total ^ label] = count + 1
+    }
+  }
+
+  counts
+}
+
+// Returns the first subset, in dictionary order, that has `size` labels and makes `difference`.
+pub fn first_subset(labels: [Int], size: Int, difference: Int) -> List<Int>? {
+  if size == 0 {
+    return if difference == 0 { [] } else { none }
+  }
+
+  for at, label in labels {
+    if first_subset(labels[at + 1..], size - 1, difference ^ label) is some(rest) {
+      return [label] + rest
+    }
+  }
+
+  none
+}
