@@ -57,3 +57,9 @@ pub proof fn xor_all_is_exclusive_or(set: LabelSet, label: Label) {
   claim xor_all(0) == 0
   claim xor_all(set ^ (u64(1) << label)) == xor_all(set) ^ label
 }
+
+pub proof fn xor_all_of_union(a: LabelSet, b: LabelSet) {
+  require (a & b) == 0
+
+  claim xor_all(a | b) == xor_all(a) ^ xor_all(b)
+}

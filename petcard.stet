@@ -4,8 +4,9 @@
 
 pub module
 
-must not panic
+must only panic explicitly
 
+import ./encoder
 import ./labels
 
 // For a number from outside, `Mood.of(n)` and `Position.of(n)` return none if it's out of range.
@@ -66,3 +67,40 @@ pub fn Card.from_holes(holes: Holes) -> Card {
 }
 
 pub fn Card.mood(self) -> Mood { labels.xor_all(@holes.bits) }
+
+// No set of the card's unpunched positions gives `mood`. Other moods may still be possible.
+pub data Refused { mood: Mood }
+
+Refused is Shown {
+  fn text(self) -> LogLine {
+    "no set of the card's unpunched positions gives mood {@mood}"
+  }
+}
+
+// Changes the mood with as few new holes as possible, and returns those holes for the booth to
+// punch.
+pub fn Card.write(edit self, mood: Mood) -> Holes fails Refused {
+  claim if succeeds { @mood() == mood } else { identical(self, old self) }
+
+  // No hole is closed, and the booth is told of exactly the new ones.
+  claim (old @holes.bits & ~@holes.bits) == 0
+  claim if succeeds { result.bits == (@holes.bits & ~(old @holes.bits)) }
+
+  // Repeating the mood is free, even on a full card.
+  claim if mood == (old self).mood() { succeeds and result.bits == 0 }
+
+  claim never allocates
+  claim terminates
+
+  new_holes = @holes_needed(mood) else fail Refused { mood }
+  proof labels.xor_all_of_union(@holes.bits, new_holes.bits)
+  @holes.bits |= new_holes.bits
+  new_holes
+}
+
+// Returns the holes that `write` would punch, or none if it would refuse.
+pub fn Card.holes_needed(self, mood: Mood) -> Holes? {
+  Holes { bits: try encoder.fewest_labels(@unpunched(), @mood() ^ mood) }
+}
+
+fn Card.unpunched(self) -> labels.LabelSet { ~(@holes.bits | labels.only(0)) }

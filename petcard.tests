@@ -1,3 +1,12 @@
+import random
+import ./model
+
+const all_positions: List<Position> = List.filled_by(63, n => n + 1)
+
+fn card_with_only(unpunched: [Position]) -> Card {
+  Card.from_holes(Holes.at(all_positions.filter(position => not unpunched.has(position))))
+}
+
 test "a card reads as the exclusive-or of its punched labels" {
   expect Card.new().mood() == 0
   expect Card.from_holes(Holes.at([0b101, 0b110])).mood() == 0b011
@@ -23,4 +32,61 @@ test "holes survive being kept as bits or as positions" (positions: List<Positio
 test "bit n is position n, and there's no position 0" {
   expect Holes.from_bits(0b1010) == Holes.at([1, 3])
   expect Holes.from_bits(0b1011) is none
+}
+
+test "a mood can come back, though its hole is used" {
+  var card = Card.new()
+  expect card.write(5).positions() == [5]
+  expect card.write(0).positions() == [1, 4]
+  expect card.write(5).positions() == [2, 7]
+  expect card.mood() == 5 and card.holes.positions() == [1, 2, 4, 5, 7]
+}
+
+test "repeating the mood punches nothing, even on a full card" {
+  var card = each(Card.new(), card_with_only([9, 63]), card_with_only([]))
+  before = card
+  expect card.write(card.mood()).count() == 0
+  expect card == before
+}
+
+test "a refused card is unchanged, and can still take another mood" {
+  var card = card_with_only([1, 2])
+  expect card.write(4) fails Refused { mood: 4 }
+  expect card == card_with_only([1, 2])
+  expect card.write(0).positions() == [1, 2]
+}
+
+expect "{Refused { mood: 4 }}" == "no set of the card's unpunched positions gives mood 4"
+
+fn expect_write_follows_model(edit card: Card, mood: Mood) {
+  before = card.holes.positions()
+  unpunched = all_positions.filter(position => not before.has(position))
+  planned = card.holes_needed(mood)
+  fewest = model.fewest_counts(unpunched)[model.xor_of(before) ^ mood] else {
+    expect card.write(mood) fails Refused { .. }
+    expect planned is none and card.holes.positions() == before
+    return
+  }
+
+  added = card.write(mood)
+  expect added == planned and added.count() == fewest
+
+  after = card.holes.positions()
+  expect after == (before + added.positions()).sorted()
+  expect model.xor_of(after) == mood and Card.from_holes(Holes.at(after)).mood() == mood
+}
+
+test "every write follows the model, from a blank card until long after its first refusal" {
+  var rng = random.new(each(0..100)), card = Card.new()
+  for _ in 0..120 { expect_write_follows_model(edit card, rng.below(64)) }
+}
+
+test "a card that someone else punched follows the model" (
+  some_positions: List<Position>,
+  moods: List<Mood>,
+) {
+  for start in [Card.from_holes(Holes.at(some_positions)), card_with_only(some_positions)] {
+    var card = copy start
+    for mood in moods { expect_write_follows_model(edit card, mood) }
+  }
 }
