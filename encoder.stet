@@ -49,6 +49,21 @@ pub fn fewest_labels(available: LabelSet, difference: Label) -> LabelSet? {
   chosen
 }
 
+// The differences that some subset of the labels can make, including 0, and how many labels the
+// hardest of them needs.
+pub data Reach { differences: LabelSet, most_labels: Int }
+
+pub fn reach(available: LabelSet) -> Reach {
+  var differences = labels.only(0)
+  for count in 0..max_labels {
+    wider = with_one_more(differences, available)
+    if wider == differences { return Reach { differences, most_labels: count } }
+    differences = wider
+  }
+
+  Reach { differences, most_labels: max_labels }
+}
+
 // Returns the available labels that turn `difference` into one of `goals`.
 fn first_steps(available: LabelSet, difference: Label, goals: LabelSet) -> LabelSet {
   available & labels.xor_each(goals, difference)

@@ -9,11 +9,14 @@ must only panic explicitly
 import ./encoder
 import ./labels
 
+pub const mood_count = 64
+pub const position_count = 63
+
 // For a number from outside, `Mood.of(n)` and `Position.of(n)` return none if it's out of range.
-pub type Mood = Int where 0 <= it <= 63
+pub type Mood = Int where 0 <= it < mood_count
 
 // A position's number is also its label.
-pub type Position = Int where 1 <= it <= 63
+pub type Position = Int where 1 <= it <= position_count
 
 // A set of positions. Bit n stands for position n, so bit 0 is never set.
 pub type Holes { pub readonly bits: u64 } where (bits & 1) == 0
@@ -42,7 +45,7 @@ pub fn Holes.count(self) -> Int { @bits.count_ones() }
 // Lists the positions in ascending order.
 pub fn Holes.positions(self) -> List<Position> {
   var positions = List<Position>()
-  for position in 1..=63 {
+  for position in 1..=position_count {
     if @has(position) { positions.push(position) }
   }
 
@@ -101,6 +104,29 @@ pub fn Card.write(edit self, mood: Mood) -> Holes fails Refused {
 // Returns the holes that `write` would punch, or none if it would refuse.
 pub fn Card.holes_needed(self, mood: Mood) -> Holes? {
   Holes { bits: try encoder.fewest_labels(@unpunched(), @mood() ^ mood) }
+}
+
+// A count of holes doesn't say what a card is still good for, since that depends on which positions
+// are left. So this also says what the next write can do.
+pub data Wear {
+  punched: Int,
+  unpunched: Int,
+
+  // How many moods the next write would refuse. While this is 0, the next visit is safe.
+  refused_moods: Int,
+
+  // The most holes that the next write could punch.
+  most_holes_next: Int,
+}
+
+pub fn Card.wear(self) -> Wear {
+  reach = encoder.reach(@unpunched())
+  Wear {
+    punched: @holes.count(),
+    unpunched: position_count - @holes.count(),
+    refused_moods: mood_count - reach.differences.count_ones(),
+    most_holes_next: reach.most_labels,
+  }
 }
 
 fn Card.unpunched(self) -> labels.LabelSet { ~(@holes.bits | labels.only(0)) }

@@ -90,3 +90,29 @@ test "a card that someone else punched follows the model" (
     for mood in moods { expect_write_follows_model(edit card, mood) }
   }
 }
+
+test "a blank card takes any mood with one hole, and a full card only its own" {
+  expect Card.new().wear()
+    == Wear { punched: 0, unpunched: 63, refused_moods: 0, most_holes_next: 1 }
+  expect card_with_only([]).wear()
+    == Wear { punched: 63, unpunched: 0, refused_moods: 63, most_holes_next: 0 }
+}
+
+test "wear depends on which positions are left" {
+  expect card_with_only([1, 2, 4, 8, 16, 32]).wear()
+    == Wear { punched: 57, unpunched: 6, refused_moods: 0, most_holes_next: 6 }
+  expect card_with_only([1, 2, 3, 4, 5, 6]).wear()
+    == Wear { punched: 57, unpunched: 6, refused_moods: 56, most_holes_next: 2 }
+}
+
+test "wear agrees with the model on cards with any number of holes" {
+  size = each(0..=63)
+  var rng = random.new(size)
+  for _ in 0..20 {
+    unpunched = rng.sample(all_positions, size)
+    counts = model.fewest_counts(unpunched).filter_map(count => count)
+    wear = card_with_only(unpunched).wear()
+    expect wear.punched == 63 - size and wear.unpunched == size
+    expect wear.refused_moods == 64 - counts.size and wear.most_holes_next == counts.max()
+  }
+}
