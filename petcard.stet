@@ -92,6 +92,10 @@ pub fn Card.write(edit self, mood: Mood) -> Holes fails Refused {
   // Repeating the mood is free, even on a full card.
   claim if mood == (old self).mood() { succeeds and result.bits == 0 }
 
+  // The labels 0 to 63 fall into 32 pairs that each make the difference, and a hole spoils only one
+  // pair. A card's first change takes one hole, so it has at most 31 after 16, and takes a 17th.
+  tested claim if old @holes.count() < 32 { succeeds and result.count() <= 2 }
+
   claim never allocates
   claim terminates
 

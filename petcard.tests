@@ -116,3 +116,44 @@ test "wear agrees with the model on cards with any number of holes" {
     expect wear.refused_moods == 64 - counts.size and wear.most_holes_next == counts.max()
   }
 }
+
+// Counts the changes that a blank card takes before its first refusal.
+fn lifetime(next_mood: fn(Card) -> Mood) -> Int {
+  var card = Card.new(), changes = 0
+  loop {
+    _ = card.write(next_mood(card)) catch _ { return changes }
+    changes += 1
+  }
+}
+
+test "a pet that swings between two moods uses every position" {
+  swing = each(1..64)
+  expect lifetime(card => card.mood() ^ swing) == 32
+}
+
+test "a pet that always picks the costliest mood still gets 17 changes" {
+  var rng = random.new(each(0..100)), moods = List<Mood>.filled_by(64, n => n)
+  changes = lifetime(card => {
+    rng.shuffle(edit moods)  // Each run breaks the ties differently.
+    moods.max_by(mood => card.holes_needed(mood)?.count() else Int.max_value())
+      else panic("there are moods")
+  })
+
+  expect changes >= 17
+}
+
+// A card that spends a fresh field of 6 positions on every visit holds only 10 visits in 63.
+test "a blank card takes any 17 moods" (moods: [Mood; 17]) {
+  var card = Card.new()
+  for mood in moods { _ = card.write(mood) }
+  expect card.mood() == moods[16]
+}
+
+test "a card with 31 holes takes any mood with two more, but one with 32 may refuse" {
+  var rng = random.new(each(0..200))
+  wear = Card.from_holes(Holes.at(rng.sample(all_positions, 31))).wear()
+  expect wear.refused_moods == 0 and wear.most_holes_next == 2
+
+  expect card_with_only(all_positions[..32]).wear().refused_moods == 0
+  expect card_with_only(all_positions[..31]).wear().refused_moods == 32
+}
