@@ -12,3 +12,12 @@
 5. I'm turned away only if no set of the remaining positions gives the new mood, and then my card is
    as it was.
 6. My card outlasts one that spends a fresh field on every visit, whatever moods my pet has.
+
+## Other rules
+- A blank card reads as mood 0, and every set of holes is a valid card. A stray hole can't be
+  detected: it changes the mood.
+- If several sets of holes are equally small, the one with the lowest position is punched, then the
+  one with the next lowest, and so on. So every booth makes the same choice.
+- A refusal is for one mood. The same card may still take another.
+- A position that's listed twice in `Holes.at` is one hole.
+- `Holes.from_bits` returns none if bit 0 is set, since there's no position 0.

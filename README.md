@@ -1,2 +1,71 @@
 # petcard
 A Stet package that keeps a mechanical pet's changing mood on one punched card, by only adding holes.
+
+A card has 63 positions, labeled 1 to 63, and holds one of 64 moods, numbered 0 to 63. The mood is
+the exclusive-or of the punched labels. To change it, a booth punches the fewest remaining positions
+whose labels make up the difference.
+
+Spending a fresh six-position field on every visit would fill the card in 10 visits. This way it
+lasts at least 17, and about 41 if the moods are random.
+
+## Using it
+Add this folder to your project with `stet add DIR fair/petcard`.
+
+```stet
+import fair/petcard { Card, Holes }
+
+fn main() {
+  var card = Card.new()
+  Console.print("punch {card.write(5).positions()}")  // punch [5]
+  Console.print("punch {card.write(0).positions()}")  // punch [1, 4]
+  Console.print("punch {card.write(0).positions()}")  // punch []
+
+  // Another booth needs only the holes that it sees.
+  var handed_in = Card.from_holes(Holes.at([1, 4, 5]))
+  Console.print("mood {handed_in.mood()}")  // mood 0
+  new_holes = handed_in.write(5) catch refusal {
+    Console.print("time for a new card: {refusal}")
+    return
+  }
+
+  Console.print("punch {new_holes.positions()}")      // punch [2, 7]
+  Console.print("{handed_in.wear().unpunched} left")  // 58 left
+}
+```
+
+| Call | What it does |
+|-|-|
+| `Card.new()`, `Card.from_holes(holes)` | Makes a blank card, or one with those holes. `card.holes` gives them back. |
+| `card.mood()` | Reads the mood. |
+| `card.write(mood)` | Changes the mood and returns the new holes, or fails with `Refused`. |
+| `card.holes_needed(mood)` | Returns what `write` would punch, or none if it would refuse. |
+| `card.wear()` | Gives the `punched` and `unpunched` counts, how many moods the next write would refuse (`refused_moods`), and the most holes that it could punch (`most_holes_next`). |
+| `Holes.at(positions)`, `Holes.from_bits(bits)` | Makes a set of holes, which has `positions()`, `has(position)`, `count()` and `bits`. Bit n of that u64 is position n. |
+
+Check a number from outside with `Mood.of(n)` or `Position.of(n)`, which return none if it's out of
+range. Passing one that's out of range panics.
+
+## The demo and the simulation
+    stet build demo/main.stet -o tmp/demo && tmp/demo
+    stet build simulation/main.stet -o tmp/simulation && tmp/simulation
+
+The demo follows one pet until its card is refused, and draws the card. The simulation makes a
+million visits with random moods, in about 0.05 seconds. They use 24,066 cards, where fresh fields
+would use 100,000.
+
+## What's proved
+For every card and every mood:
+- A card reads as the exclusive-or of its punched labels.
+- After a write that succeeds, the card reads as the mood that was written.
+- A write never closes a hole, and returns exactly the holes that it added.
+- Repeating the current mood is never refused, and punches nothing.
+- A refused write leaves the card unchanged.
+- A write always ends, and doesn't allocate.
+
+## What's only tested
+- A write punches the fewest holes possible, and is refused only if no set of the remaining positions
+  would do. These, and the wear report, are compared with a plain model (model.tests).
+- A blank card takes any 17 moods. The reason is in a comment in `Card.write`.
+- `positions()` lists exactly the holes in a set.
+- The encoder can retrace every answer that its search finds. It also checks this as it runs, and
+  would panic before changing the card.
