@@ -55,7 +55,9 @@ would use 100,000.
 
 ## What's proved
 For every card and every mood:
-- A card reads as the exclusive-or of its punched labels.
+- `positions()` lists exactly the holes in a set, once each and in ascending order, and `count()` is
+  the length of that list.
+- A card reads as the exclusive-or of the labels that `positions()` lists for it.
 - After a write that succeeds, the card reads as the mood that was written.
 - A write never closes a hole, and returns exactly the holes that it added.
 - Repeating the current mood is never refused, and punches nothing.
@@ -66,6 +68,5 @@ For every card and every mood:
 - A write punches the fewest holes possible, and is refused only if no set of the remaining positions
   would do. These, and the wear report, are compared with a plain model (model.tests).
 - A blank card takes any 17 moods. The reason is in a comment in `Card.write`.
-- `positions()` lists exactly the holes in a set.
 - The encoder can retrace every answer that its search finds. It also checks this as it runs, and
   would panic before changing the card.

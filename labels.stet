@@ -1,5 +1,7 @@
 // Sets of six-bit labels. A set fits in one word, so an operation handles all its members at once.
 
+part proofs/labels
+
 pub const width = 6
 
 pub type Label = Int where 0 <= it <= 63
@@ -52,14 +54,13 @@ pub fn xor_all(set: LabelSet) -> Label {
   total
 }
 
-// These two facts define the exclusive-or of a set, with no mention of the masks above.
-pub proof fn xor_all_is_exclusive_or(set: LabelSet, label: Label) {
-  claim xor_all(0) == 0
-  claim xor_all(set ^ (u64(1) << label)) == xor_all(set) ^ label
+// Lists the members in ascending order. Claims use this to say what a word stands for.
+pub spec fn members(set: LabelSet) -> [Int] {
+  range_list(0, 64).filter(label => has_bit(set, label))
 }
 
-pub proof fn xor_all_of_union(a: LabelSet, b: LabelSet) {
-  require (a & b) == 0
-
-  claim xor_all(a | b) == xor_all(a) ^ xor_all(b)
+// The exclusive-or of a list, one item at a time.
+pub spec fn xor_of(items: [Int]) -> Int {
+  last = items.last() else return 0
+  xor_of(items[..items.size - 1]) ^ last
 }

@@ -38,12 +38,27 @@ pub fn Holes.from_bits(bits: u64) -> Holes? {
   if (bits & 1) == 0 { Holes { bits } } else { none }
 }
 
-pub fn Holes.has(self, position: Position) -> Bool { labels.has(@bits, position) }
+pub fn Holes.has(self, position: Position) -> Bool {
+  claim result == has_bit(@bits, position)
 
-pub fn Holes.count(self) -> Int { @bits.count_ones() }
+  labels.has(@bits, position)
+}
+
+pub fn Holes.count(self) -> Int {
+  claim result == @positions().size
+
+  proof labels.count_members(@bits)
+  @bits.count_ones()
+}
 
 // Lists the positions in ascending order.
 pub fn Holes.positions(self) -> List<Position> {
+  claim result == labels.members(@bits)
+
+  // A booth that follows the list punches every hole once, and no others.
+  claim every position: Position { result.has(position) == @has(position) }
+  claim every i in 1..result.size { result[i - 1] < result[i] }
+
   var positions = List<Position>()
   for position in 1..=position_count {
     if @has(position) { positions.push(position) }
@@ -69,7 +84,12 @@ pub fn Card.from_holes(holes: Holes) -> Card {
   Card { holes }
 }
 
-pub fn Card.mood(self) -> Mood { labels.xor_all(@holes.bits) }
+pub fn Card.mood(self) -> Mood {
+  claim result == labels.xor_of(@holes.positions())
+
+  proof labels.xor_members(@holes.bits)
+  labels.xor_all(@holes.bits)
+}
 
 // No set of the card's unpunched positions gives `mood`. Other moods may still be possible.
 pub data Refused { mood: Mood }

@@ -1,0 +1,50 @@
+// Facts about sets of labels, for the proofs in other modules.
+
+part of labels
+
+// These two facts define the exclusive-or of a set, with no mention of the masks above.
+pub proof fn xor_all_is_exclusive_or(set: LabelSet, label: Label) {
+  claim xor_all(0) == 0
+  claim xor_all(set ^ (u64(1) << label)) == xor_all(set) ^ label
+}
+
+pub proof fn xor_all_of_union(a: LabelSet, b: LabelSet) {
+  require (a & b) == 0
+
+  claim xor_all(a | b) == xor_all(a) ^ xor_all(b)
+}
+
+pub proof fn count_members(set: LabelSet) {
+  claim set.count_ones() == members(set).size
+
+  prove set.count_ones() == range_list(0, 64).count(label => has_bit(set, label))
+}
+
+pub proof fn xor_members(set: LabelSet) {
+  claim xor_all(set) == xor_of(members(set))
+
+  xor_members_below(set, 64)
+}
+
+spec fn members_below(set: LabelSet, end: Int) -> LabelSet {
+  if 0 <= end < 64 { set & ~(~u64(0) <<% end) } else { set }
+}
+
+proof fn xor_members_below(set: LabelSet, end: Int) {
+  require 0 <= end <= 64
+  decreases end
+
+  claim xor_all(members_below(set, end))
+    == xor_of(range_list(0, end).filter(label => has_bit(set, label)))
+
+  xor_all_is_exclusive_or(members_below(set, max(end - 1, 0)), max(end - 1, 0))
+  if end > 0 {
+    xor_members_below(set, end - 1)
+    prove members_below(set, end)
+      == if has_bit(set, end - 1) {
+        members_below(set, end - 1) ^ only(end - 1)
+      } else {
+        members_below(set, end - 1)
+      }
+  }
+}
