@@ -60,13 +60,13 @@ For every card and every mood:
 - A card reads as the exclusive-or of the labels that `positions()` lists for it.
 - After a write that succeeds, the card reads as the mood that was written.
 - A write never closes a hole, and returns exactly the holes that it added.
+- A write punches the fewest holes possible: no smaller set of the remaining positions gives the mood.
 - Repeating the current mood is never refused, and punches nothing.
 - A refused write leaves the card unchanged.
 - A write always ends, and doesn't allocate.
+- Nothing in the package panics, given moods and positions that are in range.
 
 ## What's only tested
-- A write punches the fewest holes possible, and is refused only if no set of the remaining positions
-  would do. These, and the wear report, are compared with a plain model (model.tests).
+- A write is refused only if no set of the remaining positions would do. This, and the wear report,
+  are compared with a plain model (model.tests).
 - A blank card takes any 17 moods. The reason is in a comment in `Card.write`.
-- The encoder can retrace every answer that its search finds. It also checks this as it runs, and
-  would panic before changing the card.

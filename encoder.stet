@@ -3,10 +3,25 @@
 // There are only 64 differences, so this searches those, breadth first, and not the subsets of the
 // labels. Each level of the search is one word.
 
+part proofs/encoder
+
 import ./labels { Label, LabelSet }
 
 // Among seven labels of six bits, some always cancel out, so a smallest set has at most six.
 const max_labels = labels.width
+
+// True if `subset` is part of `available`, and its exclusive-or is `difference`.
+pub spec fn makes(available: LabelSet, subset: LabelSet, difference: Int) -> Bool {
+  (subset & ~available) == 0 and labels.xor_all(subset) == difference
+}
+
+// True if `count` or fewer of the available labels make `difference`.
+pub spec fn can_make(available: LabelSet, count: Int, difference: Int) -> Bool {
+  opaque
+  any subset: LabelSet {
+    makes(available, subset, difference) and subset.count_ones() <= count
+  }
+}
 
 // Returns a smallest subset of `available` whose exclusive-or is `difference`, or none if no subset
 // has it. Of several, it takes the one with the lowest label, then the next lowest, and so on.
@@ -15,8 +30,10 @@ pub fn fewest_labels(available: LabelSet, difference: Label) -> LabelSet? {
     (chosen & ~available) == 0 and labels.xor_all(chosen) == difference
   }
 
+  claim if result is some(chosen) { not can_make(available, chosen.count_ones() - 1, difference) }
   claim if difference == 0 { result == 0 }
 
+  proof first_levels(available)
   if difference == 0 { return 0 }
   if labels.has(available, difference) { return labels.only(difference) }
 
@@ -25,27 +42,41 @@ pub fn fewest_labels(available: LabelSet, difference: Label) -> LabelSet? {
   within[1] |= available
   var count = 2
   while first_steps(available, difference, within[count - 1]) == 0 {
-    invariant 2 <= count <= max_labels and within[0] == labels.only(0)
+    invariant 2 <= count <= max_labels
+    invariant every n in 0..count { is_level(available, n, within[n]) }
+    invariant not can_make(available, count - 1, difference)
 
+    proof has_first_step(available, count - 1, within[count - 1], difference)
     if count == max_labels { return none }
     within[count] = with_one_more(within[count - 1], available)
+    proof next_level(available, count - 1, within[count - 1], within[count])
     count += 1
   }
+
+  proof has_first_step(available, count - 1, within[count - 1], difference)
 
   // No label is picked twice, since the two would cancel out and leave a smaller set.
   var chosen: LabelSet = 0, rest = difference
   for level in reverse 0..count {
     invariant (chosen & ~available) == 0 and (labels.xor_all(chosen) ^ rest) == difference
-    invariant level > 0 or rest == 0
+    invariant chosen.count_ones() <= count - level and can_make(available, level, rest)
 
+    proof can_make_by(available, count - 1, chosen)
+    prove rest != 0
+    proof has_first_step(available, level, within[level], rest)
     steps = first_steps(available, rest, within[level])
     label = labels.lowest(steps) else panic("each level is one label away from the one before")
     proof labels.xor_all_is_exclusive_or(chosen, label)
     prove labels.has(available, label) and labels.has(within[level], label ^ rest)
+    prove can_make(available, level, label ^ rest)
+    proof labels.count_after_flip(chosen, label)
     chosen ^= labels.only(label)
     rest ^= label
   }
 
+  prove rest == 0
+  proof can_make_by(available, count - 1, chosen)
+  prove chosen.count_ones() == count
   chosen
 }
 
@@ -71,8 +102,19 @@ fn first_steps(available: LabelSet, difference: Label, goals: LabelSet) -> Label
 
 // Adds to `reached` every difference that's one available label away from it.
 fn with_one_more(reached: LabelSet, available: LabelSet) -> LabelSet {
+  claim every difference in 0..64 {
+    labels.has(result, difference) == is_near(reached, available, difference)
+  }
+
   var wider = reached, untried = available
   while labels.lowest(untried) is some(label) {
+    invariant (untried & ~available) == 0
+    invariant every difference in 0..64 {
+      labels.has(wider, difference) == is_near(reached, available & ~untried, difference)
+    }
+
+    proof near_with_one_more(reached, available & ~untried, label)
+    prove (available & ~(untried & (untried - 1))) == ((available & ~untried) | labels.only(label))
     wider |= labels.xor_each(reached, label)
     untried &= untried - 1
   }

@@ -25,6 +25,7 @@ pub fn has(set: LabelSet, label: Label) -> Bool { (set & only(label)) != 0 }
 
 pub fn lowest(set: LabelSet) -> Label? {
   claim if result is some(label) { has(set, label) } else { set == 0 }
+  claim if result is some(label) { (set & (set - 1)) == (set ^ only(label)) }
 
   Label.of(set.trailing_zeros())
 }

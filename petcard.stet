@@ -4,7 +4,7 @@
 
 pub module
 
-must only panic explicitly
+must not panic
 
 import ./encoder
 import ./labels
@@ -100,6 +100,11 @@ Refused is Shown {
   }
 }
 
+// True if `holes` are all unpunched, and punching them would make the card read as `mood`.
+pub spec fn Card.would_give(self, holes: Holes, mood: Int) -> Bool {
+  (holes.bits & @holes.bits) == 0 and labels.xor_all(@holes.bits | holes.bits) == mood
+}
+
 // Changes the mood with as few new holes as possible, and returns those holes for the booth to
 // punch.
 pub fn Card.write(edit self, mood: Mood) -> Holes fails Refused {
@@ -108,6 +113,13 @@ pub fn Card.write(edit self, mood: Mood) -> Holes fails Refused {
   // No hole is closed, and the booth is told of exactly the new ones.
   claim (old @holes.bits & ~@holes.bits) == 0
   claim if succeeds { result.bits == (@holes.bits & ~(old @holes.bits)) }
+
+  // No other way to that mood takes fewer holes.
+  claim if succeeds {
+    every other: Holes {
+      if (old self).would_give(other, mood) { result.count() <= other.count() }
+    }
+  }
 
   // Repeating the mood is free, even on a full card.
   claim if mood == (old self).mood() { succeeds and result.bits == 0 }
@@ -120,13 +132,26 @@ pub fn Card.write(edit self, mood: Mood) -> Holes fails Refused {
   claim terminates
 
   new_holes = @holes_needed(mood) else fail Refused { mood }
-  proof labels.xor_all_of_union(@holes.bits, new_holes.bits)
   @holes.bits |= new_holes.bits
   new_holes
 }
 
 // Returns the holes that `write` would punch, or none if it would refuse.
 pub fn Card.holes_needed(self, mood: Mood) -> Holes? {
+  claim if result is some(holes) {
+    @would_give(holes, mood) and every other: Holes {
+      if @would_give(other, mood) { holes.count() <= other.count() }
+    }
+  }
+
+  claim if mood == @mood() { result?.bits == 0 }
+
+  prove every holes: Holes {
+    @would_give(holes, mood) == encoder.makes(@unpunched(), holes.bits, @mood() ^ mood)
+  } by {
+    if (holes.bits & @holes.bits) == 0 { labels.xor_all_of_union(@holes.bits, holes.bits) }
+  }
+
   Holes { bits: try encoder.fewest_labels(@unpunched(), @mood() ^ mood) }
 }
 

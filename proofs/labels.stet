@@ -48,3 +48,7 @@ proof fn xor_members_below(set: LabelSet, end: Int) {
       }
   }
 }
+
+pub proof fn count_after_flip(set: LabelSet, label: Label) {
+  claim (set ^ only(label)).count_ones() == set.count_ones() + if has(set, label) { -1 } else { 1 }
+}
