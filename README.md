@@ -62,11 +62,11 @@ For every card and every mood:
 - A write never closes a hole, and returns exactly the holes that it added.
 - A write punches the fewest holes possible: no smaller set of the remaining positions gives the mood.
 - Repeating the current mood is never refused, and punches nothing.
-- A refused write leaves the card unchanged.
+- A write is refused only if no set of the remaining positions, of any size, gives the mood. The
+  card is then unchanged.
 - A write always ends, and doesn't allocate.
 - Nothing in the package panics, given moods and positions that are in range.
 
 ## What's only tested
-- A write is refused only if no set of the remaining positions would do. This, and the wear report,
-  are compared with a plain model (model.tests).
+- The wear report is compared with a plain model (model.tests).
 - A blank card takes any 17 moods. The reason is in a comment in `Card.write`.

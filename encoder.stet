@@ -3,7 +3,7 @@
 // There are only 64 differences, so this searches those, breadth first, and not the subsets of the
 // labels. Each level of the search is one word.
 
-part proofs/encoder
+part proofs/encoder, proofs/span
 
 import ./labels { Label, LabelSet }
 
@@ -31,6 +31,10 @@ pub fn fewest_labels(available: LabelSet, difference: Label) -> LabelSet? {
   }
 
   claim if result is some(chosen) { not can_make(available, chosen.count_ones() - 1, difference) }
+  claim if result is none {
+    every subset: LabelSet { not makes(available, subset, difference) }
+  }
+
   claim if difference == 0 { result == 0 }
 
   proof first_levels(available)
@@ -47,6 +51,7 @@ pub fn fewest_labels(available: LabelSet, difference: Label) -> LabelSet? {
     invariant not can_make(available, count - 1, difference)
 
     proof has_first_step(available, count - 1, within[count - 1], difference)
+    proof max_labels_suffice(available)
     if count == max_labels { return none }
     within[count] = with_one_more(within[count - 1], available)
     proof next_level(available, count - 1, within[count - 1], within[count])

@@ -121,6 +121,11 @@ pub fn Card.write(edit self, mood: Mood) -> Holes fails Refused {
     }
   }
 
+  // A visitor is only turned away if there's no way to that mood.
+  claim if fails {
+    every other: Holes { not (old self).would_give(other, mood) }
+  }
+
   // Repeating the mood is free, even on a full card.
   claim if mood == (old self).mood() { succeeds and result.bits == 0 }
 
@@ -142,6 +147,10 @@ pub fn Card.holes_needed(self, mood: Mood) -> Holes? {
     @would_give(holes, mood) and every other: Holes {
       if @would_give(other, mood) { holes.count() <= other.count() }
     }
+  }
+
+  claim if result is none {
+    every other: Holes { not @would_give(other, mood) }
   }
 
   claim if mood == @mood() { result?.bits == 0 }

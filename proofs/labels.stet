@@ -52,3 +52,49 @@ proof fn xor_members_below(set: LabelSet, end: Int) {
 pub proof fn count_after_flip(set: LabelSet, label: Label) {
   claim (set ^ only(label)).count_ones() == set.count_ones() + if has(set, label) { -1 } else { 1 }
 }
+
+pub proof fn count_union(a: LabelSet, b: LabelSet) {
+  claim (a | b).count_ones() + (a & b).count_ones() == a.count_ones() + b.count_ones()
+}
+
+pub proof fn same_members(a: LabelSet, b: LabelSet) {
+  require every label in 0..64 { has(a, label) == has(b, label) }
+
+  claim a == b
+
+  if lowest(a ^ b) is some(label) { prove has(a, label) != has(b, label) }
+}
+
+proof fn has_after_flip(set: LabelSet, label: Label, other: Label) {
+  claim has(set ^ only(label), other) == (has(set, other) != (other == label))
+}
+
+proof fn xor_each_after_flip(set: LabelSet, member: Label, label: Label) {
+  claim xor_each(set ^ only(member), label) == xor_each(set, label) ^ only(member ^ label)
+
+  left = xor_each(set ^ only(member), label)
+  right = xor_each(set, label) ^ only(member ^ label)
+  prove every other in 0..64 { has(left, other) == has(right, other) } by {
+    has_after_flip(set, member, other ^ label)
+    has_after_flip(xor_each(set, label), member ^ label, other)
+    prove ((other ^ label) == member) == (other == (member ^ label))
+  }
+
+  same_members(left, right)
+}
+
+pub proof fn xor_each_keeps_count(set: LabelSet, label: Label) {
+  decreases set.count_ones()
+
+  claim xor_each(set, label).count_ones() == set.count_ones()
+
+  if lowest(set) is some(member) {
+    others = set ^ only(member)
+    count_after_flip(set, member)
+    xor_each_keeps_count(others, label)
+    xor_each_after_flip(set, member, label)
+    count_after_flip(xor_each(set, label), member ^ label)
+  } else {
+    same_members(xor_each(set, label), 0)
+  }
+}
