@@ -64,9 +64,10 @@ For every card and every mood:
 - Repeating the current mood is never refused, and punches nothing.
 - A write is refused only if no set of the remaining positions, of any size, gives the mood. The
   card is then unchanged.
+- A card with fewer than 32 holes takes any mood, with at most two more.
+- A blank card takes any 17 moods, so it outlasts a fresh-field card's 10 (proved.stet).
 - A write always ends, and doesn't allocate.
 - Nothing in the package panics, given moods and positions that are in range.
 
 ## What's only tested
 - The wear report is compared with a plain model (model.tests).
-- A blank card takes any 17 moods. The reason is in a comment in `Card.write`.

@@ -36,6 +36,7 @@ pub fn fewest_labels(available: LabelSet, difference: Label) -> LabelSet? {
   }
 
   claim if difference == 0 { result == 0 }
+  claim if labels.has(available, difference) { result is some(chosen) and chosen.count_ones() <= 1 }
 
   proof first_levels(available)
   if difference == 0 { return 0 }

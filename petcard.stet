@@ -129,14 +129,17 @@ pub fn Card.write(edit self, mood: Mood) -> Holes fails Refused {
   // Repeating the mood is free, even on a full card.
   claim if mood == (old self).mood() { succeeds and result.bits == 0 }
 
-  // The labels 0 to 63 fall into 32 pairs that each make the difference, and a hole spoils only one
-  // pair. A card's first change takes one hole, so it has at most 31 after 16, and takes a 17th.
-  tested claim if old @holes.count() < 32 { succeeds and result.count() <= 2 }
+  // A card that's less than half punched takes any mood cheaply. proved.stet adds these up to a
+  // card's life.
+  claim if old @holes.count() == 0 { succeeds and result.count() <= 1 }
+  claim if old @holes.count() < 32 { succeeds and result.count() <= 2 }
+  claim if succeeds { @holes.count() == old @holes.count() + result.count() }
 
   claim never allocates
   claim terminates
 
   new_holes = @holes_needed(mood) else fail Refused { mood }
+  proof labels.count_union(@holes.bits, new_holes.bits)
   @holes.bits |= new_holes.bits
   new_holes
 }
@@ -154,7 +157,11 @@ pub fn Card.holes_needed(self, mood: Mood) -> Holes? {
   }
 
   claim if mood == @mood() { result?.bits == 0 }
+  claim if @holes.count() == 0 { result is some(holes) and holes.count() <= 1 }
+  claim if @holes.count() < 32 { result is some(holes) and holes.count() <= 2 }
 
+  proof encoder.two_labels_suffice(@unpunched(), @mood() ^ mood)
+  prove @unpunched().count_ones() == 63 - @holes.count()
   prove every holes: Holes {
     @would_give(holes, mood) == encoder.makes(@unpunched(), holes.bits, @mood() ^ mood)
   } by {

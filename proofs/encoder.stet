@@ -145,3 +145,24 @@ proof fn first_levels(available: LabelSet) {
   prove is_level(available, 0, labels.only(0))
   next_level(available, 0, labels.only(0), labels.only(0) | available)
 }
+
+// The labels 0 to 63 fall into 32 pairs that each make the difference. The label 0 adds nothing, so
+// it can count as available, and 33 labels must then include a whole pair.
+pub proof fn two_labels_suffice(available: LabelSet, difference: Label) {
+  require not labels.has(available, 0)
+
+  claim if available.count_ones() >= 32 { can_make(available, 2, difference) }
+
+  singles = labels.only(0) | available
+  partners = labels.xor_each(singles, difference)
+  labels.count_union(labels.only(0), available)
+  labels.xor_each_keeps_count(singles, difference)
+  labels.count_union(singles, partners)
+  prove if available.count_ones() >= 32 { (singles & partners) != 0 }
+  if labels.lowest(singles & partners) is some(label) {
+    first_levels(available)
+    prove labels.has(singles, label) and labels.has(partners, label)
+    prove can_make(available, 1, label ^ difference)
+    if label != 0 { add_label(available, 1, difference, label) }
+  }
+}
