@@ -66,8 +66,11 @@ For every card and every mood:
   card is then unchanged.
 - A card with fewer than 32 holes takes any mood, with at most two more.
 - A blank card takes any 17 moods, so it outlasts a fresh-field card's 10 (proved.stet).
+- `holes_needed` returns what `write` would punch, and none just when it would refuse.
+- All four numbers of `wear()` are exact. If `refused_moods` is 0, the next write succeeds, and no
+  write punches more than `most_holes_next`.
 - A write always ends, and doesn't allocate.
 - Nothing in the package panics, given moods and positions that are in range.
 
 ## What's only tested
-- The wear report is compared with a plain model (model.tests).
+- Which of several equally small sets is punched.

@@ -23,6 +23,13 @@ pub spec fn can_make(available: LabelSet, count: Int, difference: Int) -> Bool {
   }
 }
 
+// True if `level` holds just the differences that `count` labels or fewer can make.
+pub spec fn is_level(available: LabelSet, count: Int, level: LabelSet) -> Bool {
+  every difference in 0..64 {
+    labels.has(level, difference) == can_make(available, count, difference)
+  }
+}
+
 // Returns a smallest subset of `available` whose exclusive-or is `difference`, or none if no subset
 // has it. Of several, it takes the one with the lowest label, then the next lowest, and so on.
 pub fn fewest_labels(available: LabelSet, difference: Label) -> LabelSet? {
@@ -90,10 +97,40 @@ pub fn fewest_labels(available: LabelSet, difference: Label) -> LabelSet? {
 // hardest of them needs.
 pub data Reach { differences: LabelSet, most_labels: Int }
 
+// True if `most_labels` labels make all that any number of them can, and one fewer don't.
+pub spec fn is_reach(available: LabelSet, reach: Reach) -> Bool {
+  0 <= reach.most_labels <= max_labels
+    and is_level(available, reach.most_labels, reach.differences)
+    and (every subset: LabelSet {
+      if (subset & ~available) == 0 { labels.has(reach.differences, labels.xor_all(subset)) }
+    })
+    and any difference in 0..64 {
+      labels.has(reach.differences, difference)
+        and not can_make(available, reach.most_labels - 1, difference)
+    }
+}
+
 pub fn reach(available: LabelSet) -> Reach {
+  claim is_reach(available, result)
+
+  proof first_levels(available)
+  proof max_labels_suffice(available)
   var differences = labels.only(0)
+  prove labels.has(differences, 0) and not can_make(available, -1, 0)
   for count in 0..max_labels {
+    invariant is_level(available, count, differences)
+    invariant any difference in 0..64 {
+      labels.has(differences, difference) and not can_make(available, count - 1, difference)
+    }
+
     wider = with_one_more(differences, available)
+    proof next_level(available, count, differences, wider)
+    proof if wider == differences {
+      search_is_over(available, count, differences, max_labels)
+    } else {
+      level_grew(available, count, differences, wider)
+    }
+
     if wider == differences { return Reach { differences, most_labels: count } }
     differences = wider
   }

@@ -6,6 +6,8 @@ pub module
 
 must not panic
 
+part proofs/wear
+
 import ./encoder
 import ./labels
 
@@ -105,6 +107,16 @@ pub spec fn Card.would_give(self, holes: Holes, mood: Int) -> Bool {
   (holes.bits & @holes.bits) == 0 and labels.xor_all(@holes.bits | holes.bits) == mood
 }
 
+// True if some set of at most `limit` new holes would make the card read as `mood`.
+pub spec fn Card.can_give_within(self, mood: Int, limit: Int) -> Bool {
+  opaque
+  any holes: Holes {
+    @would_give(holes, mood) and holes.bits.count_ones() <= limit
+  }
+}
+
+pub spec fn Card.can_give(self, mood: Int) -> Bool { @can_give_within(mood, position_count) }
+
 // Changes the mood with as few new holes as possible, and returns those holes for the booth to
 // punch.
 pub fn Card.write(edit self, mood: Mood) -> Holes fails Refused {
@@ -113,6 +125,13 @@ pub fn Card.write(edit self, mood: Mood) -> Holes fails Refused {
   // No hole is closed, and the booth is told of exactly the new ones.
   claim (old @holes.bits & ~@holes.bits) == 0
   claim if succeeds { result.bits == (@holes.bits & ~(old @holes.bits)) }
+
+  // It does what `holes_needed` said it would.
+  claim if succeeds {
+    (old self).holes_needed(mood) == result
+  } else {
+    (old self).holes_needed(mood) is none
+  }
 
   // No other way to that mood takes fewer holes.
   claim if succeeds {
@@ -159,6 +178,8 @@ pub fn Card.holes_needed(self, mood: Mood) -> Holes? {
   claim if mood == @mood() { result?.bits == 0 }
   claim if @holes.count() == 0 { result is some(holes) and holes.count() <= 1 }
   claim if @holes.count() < 32 { result is some(holes) and holes.count() <= 2 }
+  claim never panics
+  claim terminates
 
   proof encoder.two_labels_suffice(@unpunched(), @mood() ^ mood)
   prove @unpunched().count_ones() == 63 - @holes.count()
@@ -185,7 +206,26 @@ pub data Wear {
 }
 
 pub fn Card.wear(self) -> Wear {
+  claim result.punched == @holes.count() and result.punched + result.unpunched == 63
+  claim result.refused_moods == range_list(0, 64).count(mood => not @can_give(mood))
+
+  // A booth that's told the next visit is safe is never let down, and none is warned for nothing.
+  claim (result.refused_moods == 0) == every mood in 0..64 { @can_give(mood) }
+
+  // No mood takes more holes than it says, and some mood takes that many.
+  claim every mood in 0..64 {
+    @can_give(mood) == @can_give_within(mood, result.most_holes_next)
+  }
+
+  claim any mood in 0..64 {
+    @can_give(mood) and not @can_give_within(mood, result.most_holes_next - 1)
+  }
+
+  claim terminates
+
   reach = encoder.reach(@unpunched())
+  proof reach_counts_moods(self, reach)
+  proof reach_finds_costliest_mood(self, reach)
   Wear {
     punched: @holes.count(),
     unpunched: position_count - @holes.count(),

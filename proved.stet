@@ -1,7 +1,7 @@
 // Rules that span several calls. Each is a function that makes the real calls, and is only here for
 // its claims, so the package's users can't import this file.
 
-import ./petcard { Card, Mood }
+import ./petcard { Card, Holes, Mood, Refused }
 
 // A field needs 6 of the 63 positions to hold any of 64 moods.
 const fresh_field_visits = 10
@@ -20,4 +20,20 @@ pub fn visits_before_refusal(moods: [Mood]) -> Int? {
   }
 
   none
+}
+
+// A booth can trust the wear report: a visit that it calls safe isn't refused, and no visit takes
+// more holes than it allows for.
+pub fn write_after_wear(edit card: Card, mood: Mood) -> Holes fails Refused {
+  spec wear = (old card).wear()
+
+  claim if wear.refused_moods == 0 { succeeds }
+  claim if succeeds { result.count() <= wear.most_holes_next }
+
+  spec before = card
+  prove before.can_give(mood) == before.can_give_within(mood, wear.most_holes_next)
+  new_holes = card.write(mood)
+  prove before.would_give(new_holes, mood) and new_holes.bits.count_ones() <= 63
+  prove before.can_give(mood)
+  new_holes
 }

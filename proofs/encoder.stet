@@ -2,13 +2,6 @@
 
 part of encoder
 
-// True if `level` holds just the differences that `count` labels or fewer can make.
-spec fn is_level(available: LabelSet, count: Int, level: LabelSet) -> Bool {
-  every difference in 0..64 {
-    labels.has(level, difference) == can_make(available, count, difference)
-  }
-}
-
 // True if `difference` is in `reached`, or one available label away from it.
 spec fn is_near(reached: LabelSet, available: LabelSet, difference: Label) -> Bool {
   labels.has(reached, difference) or any label in 0..64 {
@@ -165,4 +158,41 @@ pub proof fn two_labels_suffice(available: LabelSet, difference: Label) {
     prove can_make(available, 1, label ^ difference)
     if label != 0 { add_label(available, 1, difference, label) }
   }
+}
+
+// Once a level adds nothing, no later one does.
+proof fn search_is_over(available: LabelSet, count: Int, level: LabelSet, later: Int) {
+  require 0 <= count <= later, is_level(available, count, level)
+  require every difference in 0..64 {
+    labels.has(level, difference) == is_near(level, available, difference)
+  }
+
+  decreases later - count
+
+  claim is_level(available, later, level)
+
+  if count < later {
+    next_level(available, count, level, level)
+    search_is_over(available, count + 1, level, later)
+  }
+}
+
+proof fn level_grew(available: LabelSet, count: Int, level: LabelSet, wider: LabelSet) {
+  require is_level(available, count, level), is_level(available, count + 1, wider), wider != level
+
+  claim any difference in 0..64 {
+    labels.has(wider, difference) and not can_make(available, count, difference)
+  }
+
+  if labels.lowest(wider ^ level) is some(added) {
+    prove labels.has(wider, added) != labels.has(level, added)
+    prove if can_make(available, count, added) { can_make(available, count + 1, added) }
+    prove labels.has(wider, added) and not can_make(available, count, added)
+  }
+}
+
+pub proof fn reach_is_last_level(available: LabelSet, found: Reach, later: Int) {
+  require is_reach(available, found), later >= found.most_labels
+
+  claim is_level(available, later, found.differences)
 }

@@ -15,9 +15,8 @@ pub proof fn xor_all_of_union(a: LabelSet, b: LabelSet) {
 }
 
 pub proof fn count_members(set: LabelSet) {
+  claim set.count_ones() == range_list(0, 64).count(label => has_bit(set, label))
   claim set.count_ones() == members(set).size
-
-  prove set.count_ones() == range_list(0, 64).count(label => has_bit(set, label))
 }
 
 pub proof fn xor_members(set: LabelSet) {
