@@ -59,6 +59,8 @@ For every card and every mood:
   the length of that list.
 - A card reads as the exclusive-or of the labels that `positions()` lists for it.
 - After a write that succeeds, the card reads as the mood that was written.
+- If a booth punches what `positions()` lists for a write, the next booth reads that mood from the
+  holes alone. No listed position was a hole already.
 - A write never closes a hole, and returns exactly the holes that it added.
 - A write punches the fewest holes possible: no smaller set of the remaining positions gives the mood.
 - Repeating the current mood is never refused, and punches nothing.

@@ -1,7 +1,8 @@
 // Rules that span several calls. Each is a function that makes the real calls, and is only here for
 // its claims, so the package's users can't import this file.
 
-import ./petcard { Card, Holes, Mood, Refused }
+import ./labels
+import ./petcard { Card, Holes, Mood, Position, Refused }
 
 // A field needs 6 of the 63 positions to hold any of 64 moods.
 const fresh_field_visits = 10
@@ -36,4 +37,26 @@ pub fn write_after_wear(edit card: Card, mood: Mood) -> Holes fails Refused {
   prove before.would_give(new_holes, mood) and new_holes.bits.count_ones() <= 63
   prove before.can_give(mood)
   new_holes
+}
+
+// A booth sees holes at `seen`, and punches the positions that it's given. Returns the mood that
+// the next booth reads from the holes alone.
+pub fn punch_and_pass_on(seen: [Position], mood: Mood) -> Mood fails Refused {
+  claim if succeeds { result == mood }
+
+  var card = Card.from_holes(Holes.at(seen))
+  spec before = card.holes
+  new_holes = card.write(mood)
+  to_punch = new_holes.positions()
+
+  // The booth is never sent to a position that's punched already.
+  prove every position: Position { not (seen.has(position) and to_punch.has(position)) }
+
+  handed_on = Holes.at(seen + to_punch)
+  prove every position: Position { handed_on.has(position) == card.holes.has(position) } by {
+    prove card.holes.has(position) == (before.has(position) or new_holes.has(position))
+  }
+
+  proof labels.same_members(handed_on.bits, card.holes.bits)
+  Card.from_holes(handed_on).mood()
 }
