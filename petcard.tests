@@ -34,6 +34,12 @@ test "bit n is position n, and there's no position 0" {
   expect Holes.from_bits(0b1011) is none
 }
 
+test "moods are 0 to 63, and positions are 1 to 63" {
+  n = each(-1, 0, 1, 63, 64)
+  expect (Mood.of(n) is not none) == [0, 1, 63].has(n)
+  expect (Position.of(n) is not none) == [1, 63].has(n)
+}
+
 test "a mood can come back, though its hole is used" {
   var card = Card.new()
   expect card.write(5).positions() == [5]
@@ -49,6 +55,12 @@ test "repeating the mood punches nothing, even on a full card" {
   expect card == before
 }
 
+test "a card's last six positions can all go on one mood" {
+  var card = card_with_only([1, 2, 4, 8, 16, 32])
+  expect card.write(0).positions() == [1, 2, 4, 8, 16, 32]
+  expect card == card_with_only([])
+}
+
 test "a refused card is unchanged, and can still take another mood" {
   var card = card_with_only([1, 2])
   expect card.write(4) fails Refused { mood: 4 }
@@ -62,7 +74,8 @@ fn expect_write_follows_model(edit card: Card, mood: Mood) {
   before = card.holes.positions()
   unpunched = all_positions.filter(position => not before.has(position))
   planned = card.holes_needed(mood)
-  fewest = model.fewest_counts(unpunched)[model.xor_of(before) ^ mood] else {
+  difference = model.xor_of(before) ^ mood
+  fewest = model.fewest_counts(unpunched)[difference] else {
     expect card.write(mood) fails Refused { .. }
     expect planned is none and card.holes.positions() == before
     return
@@ -70,6 +83,7 @@ fn expect_write_follows_model(edit card: Card, mood: Mood) {
 
   added = card.write(mood)
   expect added == planned and added.count() == fewest
+  expect added.positions() == model.first_subset(unpunched, fewest, difference)
 
   after = card.holes.positions()
   expect after == (before + added.positions()).sorted()
