@@ -116,7 +116,6 @@ pub fn reach(available: LabelSet) -> Reach {
   proof first_levels(available)
   proof max_labels_suffice(available)
   var differences = labels.only(0)
-  prove labels.has(differences, 0) and not can_make(available, -1, 0)
   for count in 0..max_labels {
     invariant is_level(available, count, differences)
     invariant any difference in 0..64 {

@@ -158,7 +158,6 @@ pub fn Card.write(edit self, mood: Mood) -> Holes fails Refused {
   claim terminates
 
   new_holes = @holes_needed(mood) else fail Refused { mood }
-  proof labels.count_union(@holes.bits, new_holes.bits)
   @holes.bits |= new_holes.bits
   new_holes
 }

@@ -45,7 +45,6 @@ pub fn punch_and_pass_on(seen: [Position], mood: Mood) -> Mood fails Refused {
   claim if succeeds { result == mood }
 
   var card = Card.from_holes(Holes.at(seen))
-  spec before = card.holes
   new_holes = card.write(mood)
   to_punch = new_holes.positions()
 
@@ -53,10 +52,6 @@ pub fn punch_and_pass_on(seen: [Position], mood: Mood) -> Mood fails Refused {
   prove every position: Position { not (seen.has(position) and to_punch.has(position)) }
 
   handed_on = Holes.at(seen + to_punch)
-  prove every position: Position { handed_on.has(position) == card.holes.has(position) } by {
-    prove card.holes.has(position) == (before.has(position) or new_holes.has(position))
-  }
-
   proof labels.same_members(handed_on.bits, card.holes.bits)
   Card.from_holes(handed_on).mood()
 }

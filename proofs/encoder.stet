@@ -14,10 +14,6 @@ proof fn near_with_one_more(reached: LabelSet, tried: LabelSet, label: Label) {
     is_near(reached, tried | labels.only(label), difference)
       == (is_near(reached, tried, difference) or labels.has(reached, difference ^ label))
   }
-
-  prove every other in 0..64 {
-    labels.has(tried | labels.only(label), other) == (labels.has(tried, other) or other == label)
-  }
 }
 
 pub proof fn can_make_by(available: LabelSet, count: Int, subset: LabelSet) {
@@ -36,10 +32,8 @@ proof fn add_label(available: LabelSet, count: Int, difference: Label, label: La
       can_make(available, count + 1, difference)
     }
   } by {
-    labels.count_after_flip(subset, label)
     labels.xor_all_is_exclusive_or(subset, label)
     prove makes(available, subset ^ labels.only(label), difference)
-    can_make_by(available, count + 1, subset ^ labels.only(label))
   }
 }
 
@@ -94,10 +88,6 @@ proof fn has_first_step(available: LabelSet, count: Int, level: LabelSet, differ
 
   one_label_more(available, count, difference)
   steps = first_steps(available, difference, level)
-  prove every label in 0..64 {
-    labels.has(steps, label)
-      == (labels.has(available, label) and can_make(available, count, label ^ difference))
-  }
 
   if labels.lowest(steps) is some(label) {
     prove labels.has(available, label) and can_make(available, count, label ^ difference)
@@ -113,12 +103,10 @@ proof fn next_level(available: LabelSet, count: Int, level: LabelSet, wider: Lab
   claim is_level(available, count + 1, wider)
 
   labels.xor_all_is_exclusive_or(0, 0)
-  can_make_by(available, count, 0)
   prove can_make(available, count, 0) and can_make(available, count + 1, 0)
   prove every difference in 0..64 {
     labels.has(wider, difference) == can_make(available, count + 1, difference)
   } by {
-    prove if can_make(available, count, difference) { can_make(available, count + 1, difference) }
     if difference != 0 { one_label_more(available, count, difference) }
   }
 }
@@ -182,12 +170,6 @@ proof fn level_grew(available: LabelSet, count: Int, level: LabelSet, wider: Lab
 
   claim any difference in 0..64 {
     labels.has(wider, difference) and not can_make(available, count, difference)
-  }
-
-  if labels.lowest(wider ^ level) is some(added) {
-    prove labels.has(wider, added) != labels.has(level, added)
-    prove if can_make(available, count, added) { can_make(available, count + 1, added) }
-    prove labels.has(wider, added) and not can_make(available, count, added)
   }
 }
 

@@ -60,8 +60,6 @@ pub proof fn same_members(a: LabelSet, b: LabelSet) {
   require every label in 0..64 { has(a, label) == has(b, label) }
 
   claim a == b
-
-  if lowest(a ^ b) is some(label) { prove has(a, label) != has(b, label) }
 }
 
 proof fn has_after_flip(set: LabelSet, label: Label, other: Label) {
@@ -93,7 +91,5 @@ pub proof fn xor_each_keeps_count(set: LabelSet, label: Label) {
     xor_each_keeps_count(others, label)
     xor_each_after_flip(set, member, label)
     count_after_flip(xor_each(set, label), member ^ label)
-  } else {
-    same_members(xor_each(set, label), 0)
   }
 }

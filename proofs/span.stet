@@ -26,12 +26,6 @@ spec fn is_span(available: LabelSet, count: Int, span: LabelSet) -> Bool {
 
 spec fn doubled(span: LabelSet, label: Label) -> LabelSet { span | labels.xor_each(span, label) }
 
-proof fn has_xor(span: LabelSet, a: Label, b: Label) {
-  require is_closed(span)
-
-  claim if labels.has(span, a) and labels.has(span, b) { labels.has(span, a ^ b) }
-}
-
 proof fn doubled_has(span: LabelSet, label: Label, member: Label) {
   claim labels.has(doubled(span, label), member)
     == (labels.has(span, member) or labels.has(span, member ^ label))
@@ -43,14 +37,8 @@ proof fn doubled_has_xor(span: LabelSet, label: Label, a: Label, b: Label) {
   claim labels.has(doubled(span, label), a ^ b)
 
   doubled_has(span, label, a)
-  doubled_has(span, label, b)
-  doubled_has(span, label, a ^ b)
   prove ((a ^ label) ^ b) == ((a ^ b) ^ label) and (a ^ (b ^ label)) == ((a ^ b) ^ label)
   prove ((a ^ label) ^ (b ^ label)) == (a ^ b)
-  has_xor(span, a, b)
-  has_xor(span, a ^ label, b)
-  has_xor(span, a, b ^ label)
-  has_xor(span, a ^ label, b ^ label)
 }
 
 proof fn new_label_doubles(available: LabelSet, count: Int, span: LabelSet, label: Label) {
@@ -60,16 +48,18 @@ proof fn new_label_doubles(available: LabelSet, count: Int, span: LabelSet, labe
 
   moved = labels.xor_each(span, label)
   wider = doubled(span, label)
+
+  // A member of both halves would put the label itself in the span.
   if labels.lowest(span & moved) is some(member) {
     prove labels.has(span, member) and labels.has(moved, member)
-    has_xor(span, member, member ^ label)
     prove (member ^ (member ^ label)) == label
   }
 
   prove (span & moved) == 0
   labels.xor_each_keeps_count(span, label)
-  labels.count_union(span, moved)
   prove wider.count_ones() == 1 << (count + 1)
+
+  // This is where the six comes from: a seventh doubling wouldn't fit in 64.
   prove count < max_labels
 
   prove every a in 0..64 {
@@ -80,17 +70,10 @@ proof fn new_label_doubles(available: LabelSet, count: Int, span: LabelSet, labe
     doubled_has_xor(span, label, a, b)
   }
 
-  prove is_closed(wider)
-
   prove every difference in 0..64 {
     if labels.has(wider, difference) { can_make(available, count + 1, difference) }
   } by {
-    doubled_has(span, label, difference)
-    if labels.has(span, difference) {
-      prove can_make(available, count, difference)
-    } else {
-      add_label(available, count, difference, label)
-    }
+    if not labels.has(span, difference) { add_label(available, count, difference, label) }
   }
 }
 
@@ -115,13 +98,11 @@ proof fn grow_span(
     labels.xor_all_is_exclusive_or(rest, label)
     prove (difference ^ labels.xor_all(others)) == (made ^ label)
     if labels.has(span, label) {
-      has_xor(span, made, label)
       grow_span(available, count, span, others, difference)
     } else {
       new_label_doubles(available, count, span, label)
       doubled_has(span, label, made ^ label)
       prove ((made ^ label) ^ label) == made
-      prove labels.has(doubled(span, label), made ^ label)
       grow_span(available, count + 1, doubled(span, label), others, difference)
     }
   } else {
@@ -135,7 +116,6 @@ proof fn max_labels_suffice(available: LabelSet) {
     if (subset & ~available) == 0 { can_make(available, max_labels, labels.xor_all(subset)) }
   } by {
     first_levels(available)
-    prove is_closed(labels.only(0))
     grow_span(available, 0, labels.only(0), subset, labels.xor_all(subset))
   }
 }

@@ -50,7 +50,6 @@ proof fn reach_has_mood(card: Card, reach: encoder.Reach, mood: Mood) {
   claim card.can_give(mood) == card.can_give_within(mood, reach.most_labels)
 
   mood_is_difference(card, mood, position_count)
-  mood_is_difference(card, mood, reach.most_labels)
   encoder.reach_is_last_level(card.unpunched(), reach, position_count)
 }
 
@@ -98,6 +97,5 @@ proof fn reach_finds_costliest_mood(card: Card, reach: encoder.Reach) {
     prove (card.mood() ^ costliest) == difference
     reach_has_mood(card, reach, costliest)
     mood_is_difference(card, costliest, reach.most_labels - 1)
-    prove card.can_give(costliest) and not card.can_give_within(costliest, reach.most_labels - 1)
   }
 }
