@@ -54,25 +54,47 @@ million visits with random moods, in about 0.05 seconds. They use 24,066 cards, 
 would use 100,000.
 
 ## What's proved
-For every card and every mood:
-- `positions()` lists exactly the holes in a set, once each and in ascending order, and `count()` is
-  the length of that list.
+These hold for every card and every mood. The claims are in petcard.stet, those about several calls
+are in proved.stet, and the lemmas are in proofs/.
+
+Reading:
+- `Holes.at` holds exactly the positions that it's given. `positions()` lists exactly the holes in a
+  set, once each and in ascending order, and `count()` is the length of that list.
 - A card reads as the exclusive-or of the labels that `positions()` lists for it.
+
+Writing:
 - After a write that succeeds, the card reads as the mood that was written.
 - If a booth punches what `positions()` lists for a write, the next booth reads that mood from the
   holes alone. No listed position was a hole already.
 - A write never closes a hole, and returns exactly the holes that it added.
-- A write punches the fewest holes possible: no smaller set of the remaining positions gives the mood.
+- A write punches the fewest holes: no smaller set of the remaining positions gives the mood.
 - Repeating the current mood is never refused, and punches nothing.
 - A write is refused only if no set of the remaining positions, of any size, gives the mood. The
   card is then unchanged.
-- A card with fewer than 32 holes takes any mood, with at most two more.
-- A blank card takes any 17 moods, so it outlasts a fresh-field card's 10 (proved.stet).
 - `holes_needed` returns what `write` would punch, and none just when it would refuse.
-- All four numbers of `wear()` are exact. If `refused_moods` is 0, the next write succeeds, and no
-  write punches more than `most_holes_next`.
-- A write always ends, and doesn't allocate.
-- Nothing in the package panics, given moods and positions that are in range.
+
+Wear:
+- A card with fewer than 32 holes takes any mood, with at most two more.
+- A blank card takes any 17 moods, so it outlasts a fresh-field card's 10.
+- All four numbers of `wear()` are exact. So if `refused_moods` is 0, the next write succeeds, and
+  that write never punches more than `most_holes_next`.
+
+Running:
+- No call panics, given moods and positions that are in range. The encoder has one `panic` in its
+  text, which is proved to be unreachable.
+- `write`, `holes_needed` and `wear` always end, and `write` doesn't allocate.
+
+## Where the proofs stop
+- A mood or a position from your program is checked at run time, unless your build proves it to be
+  in range.
+- The proofs start from the holes that a booth reports. A misread or stray hole changes the mood,
+  and nothing detects it.
+- 17 visits is a lower bound. The true worst case may be higher.
+- Running out of memory isn't covered, and `positions()` builds a list. That `write` doesn't allocate
+  is checked for this project's builds, and not for an importer's or for JavaScript.
 
 ## What's only tested
-- Which of several equally small sets is punched.
+- Which of several equally small sets is punched. It's compared with a plain model (model.tests),
+  which also checks writes and wear without using any of the package's code.
+- That a refusal names the mood that was refused, and its wording.
+- The demo and the simulation, and so the figures for random moods. The time is only measured.
