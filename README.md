@@ -70,7 +70,7 @@ Writing:
 - A write punches the fewest holes: no smaller set of the remaining positions gives the mood.
 - Repeating the current mood is never refused, and punches nothing.
 - A write is refused only if no set of the remaining positions, of any size, gives the mood. The
-  card is then unchanged.
+  card is then unchanged, and the refusal names that mood.
 - `holes_needed` returns what `write` would punch, and none just when it would refuse.
 
 Wear:
@@ -96,5 +96,5 @@ Running:
 ## What's only tested
 - Which of several equally small sets is punched. It's compared with a plain model (model.tests),
   which also checks writes and wear without using any of the package's code.
-- That a refusal names the mood that was refused, and its wording.
+- The wording of a refusal.
 - The demo and the simulation, and so the figures for random moods. The time is only measured.

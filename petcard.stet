@@ -145,6 +145,9 @@ pub fn Card.write(edit self, mood: Mood) -> Holes fails Refused {
     every other: Holes { not (old self).would_give(other, mood) }
   }
 
+  // A refusal names the mood that was asked for.
+  claim if fails Refused(refusal) { refusal.mood == mood }
+
   // Repeating the mood is free, even on a full card.
   claim if mood == (old self).mood() { succeeds and result.bits == 0 }
 
