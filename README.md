@@ -82,7 +82,9 @@ Wear:
 Running:
 - No call panics, given moods and positions that are in range. The encoder has one `panic` in its
   text, which is proved to be unreachable.
-- `write`, `holes_needed` and `wear` always end, and `write` doesn't allocate.
+- A whole visit always ends, from `Holes.at` to the list of positions to punch. So do `holes_needed`
+  and `wear`.
+- `write` doesn't allocate.
 
 ## Where the proofs stop
 - A mood or a position from your program is checked at run time, unless your build proves it to be

@@ -44,6 +44,9 @@ pub fn write_after_wear(edit card: Card, mood: Mood) -> Holes fails Refused {
 pub fn punch_and_pass_on(seen: [Position], mood: Mood) -> Mood fails Refused {
   claim if succeeds { result == mood }
 
+  // Reading the holes and listing the new ones can't hang a booth either.
+  claim terminates
+
   var card = Card.from_holes(Holes.at(seen))
   new_holes = card.write(mood)
   to_punch = new_holes.positions()
