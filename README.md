@@ -91,7 +91,8 @@ Running:
   in range.
 - The proofs start from the holes that a booth reports. A misread or stray hole changes the mood,
   and nothing detects it.
-- 17 visits is a lower bound. The true worst case may be higher.
+- The shortest life that a blank card can have is between 17 and 21 visits. The 17 is proved, and
+  a test has moods that are refused after 21. The exact number isn't known.
 - Running out of memory isn't covered, and `positions()` builds a list. That `write` doesn't allocate
   is checked for this project's builds, and not for an importer's or for JavaScript.
 

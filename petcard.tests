@@ -163,6 +163,20 @@ test "a blank card takes any 17 moods" (moods: [Mood; 17]) {
   expect card.mood() == moods[16]
 }
 
+// A search found these moods. They use up the 32 labels that have just one of the bits 16 and 32,
+// and no set of the other labels can make such a difference.
+test "some moods wear out a blank card in 21 visits" {
+  moods: List<Mood> = [
+    40, 0, 41, 2, 45, 4, 45, 12, 40, 32, 40, 32, 40, 32, 40, 32, 40, 32, 2, 35, 12,
+  ]
+  var card = Card.new()
+  for mood in moods { _ = card.write(mood) }
+
+  expect moods.size == 21
+  expect card.write(28) fails Refused { mood: 28 }
+  expect card.wear().unpunched == 19 and card.wear().refused_moods == 32
+}
+
 test "a card with 31 holes takes any mood with two more, but one with 32 may refuse" {
   var rng = random.new(each(0..200))
   wear = Card.from_holes(Holes.at(rng.sample(all_positions, 31))).wear()
