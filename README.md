@@ -68,6 +68,8 @@ Writing:
   holes alone. No listed position was a hole already.
 - A write never closes a hole, and returns exactly the holes that it added.
 - A write punches the fewest holes: no smaller set of the remaining positions gives the mood.
+- Of several equally small sets, it punches the one with the lowest position, then the next lowest,
+  and so on.
 - Repeating the current mood is never refused, and punches nothing.
 - A write is refused only if no set of the remaining positions, of any size, gives the mood. The
   card is then unchanged, and the refusal names that mood.
@@ -97,7 +99,8 @@ Running:
   is checked for this project's builds, and not for an importer's or for JavaScript.
 
 ## What's only tested
-- Which of several equally small sets is punched. It's compared with a plain model (model.tests),
-  which also checks writes and wear without using any of the package's code.
 - The wording of a refusal.
 - The demo and the simulation, and so the figures for random moods. The time is only measured.
+
+Writes and wear are also compared with a plain model (model.tests), which uses none of the package's
+code.

@@ -3,7 +3,7 @@
 // There are only 64 differences, so this searches those, breadth first, and not the subsets of the
 // labels. Each level of the search is one word.
 
-part proofs/encoder, proofs/span
+part proofs/encoder, proofs/span, proofs/ties
 
 import ./labels { Label, LabelSet }
 
@@ -23,6 +23,16 @@ pub spec fn can_make(available: LabelSet, count: Int, difference: Int) -> Bool {
   }
 }
 
+// True if `chosen` comes before every other subset of its size that makes `difference`.
+pub spec fn wins_ties(available: LabelSet, difference: Int, chosen: LabelSet) -> Bool {
+  opaque
+  every other: LabelSet {
+    if makes(available, other, difference) and other.count_ones() == chosen.count_ones() {
+      other == chosen or labels.comes_before(chosen, other)
+    }
+  }
+}
+
 // True if `level` holds just the differences that `count` labels or fewer can make.
 pub spec fn is_level(available: LabelSet, count: Int, level: LabelSet) -> Bool {
   every difference in 0..64 {
@@ -38,6 +48,7 @@ pub fn fewest_labels(available: LabelSet, difference: Label) -> LabelSet? {
   }
 
   claim if result is some(chosen) { not can_make(available, chosen.count_ones() - 1, difference) }
+  claim if result is some(chosen) { wins_ties(available, difference, chosen) }
   claim if result is none {
     every subset: LabelSet { not makes(available, subset, difference) }
   }
@@ -46,6 +57,7 @@ pub fn fewest_labels(available: LabelSet, difference: Label) -> LabelSet? {
   claim if labels.has(available, difference) { result is some(chosen) and chosen.count_ones() <= 1 }
 
   proof first_levels(available)
+  proof small_sets_have_no_ties(available, difference)
   if difference == 0 { return 0 }
   if labels.has(available, difference) { return labels.only(difference) }
 
@@ -69,16 +81,19 @@ pub fn fewest_labels(available: LabelSet, difference: Label) -> LabelSet? {
   proof has_first_step(available, count - 1, within[count - 1], difference)
 
   // No label is picked twice, since the two would cancel out and leave a smaller set.
+  proof nothing_chosen_leads(available, difference, count)
   var chosen: LabelSet = 0, rest = difference
   for level in reverse 0..count {
     invariant (chosen & ~available) == 0 and (labels.xor_all(chosen) ^ rest) == difference
     invariant chosen.count_ones() <= count - level and can_make(available, level, rest)
+    invariant leads(available, difference, count, chosen)
 
     proof can_make_by(available, count - 1, chosen)
     prove rest != 0
     proof has_first_step(available, level, within[level], rest)
     steps = first_steps(available, rest, within[level])
     label = labels.lowest(steps) else panic("each level is one label away from the one before")
+    proof lowest_step_leads(available, difference, count, chosen, rest, level, within[level], label)
     proof labels.xor_all_is_exclusive_or(chosen, label)
     prove labels.has(available, label) and labels.has(within[level], label ^ rest)
     prove can_make(available, level, label ^ rest)
@@ -90,6 +105,7 @@ pub fn fewest_labels(available: LabelSet, difference: Label) -> LabelSet? {
   prove rest == 0
   proof can_make_by(available, count - 1, chosen)
   prove chosen.count_ones() == count
+  proof leader_wins_ties(available, difference, chosen)
   chosen
 }
 

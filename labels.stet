@@ -65,3 +65,9 @@ pub spec fn xor_of(items: [Int]) -> Int {
   last = items.last() else return 0
   xor_of(items[..items.size - 1]) ^ last
 }
+
+// True if the lowest label that's in just one of the sets is in `a`. Of two sets of the same size,
+// that's the one with the lowest label, then the next lowest, and so on.
+pub spec fn comes_before(a: LabelSet, b: LabelSet) -> Bool {
+  a != b and has_bit(a, (a ^ b).trailing_zeros())
+}

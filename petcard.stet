@@ -173,6 +173,15 @@ pub fn Card.holes_needed(self, mood: Mood) -> Holes? {
     }
   }
 
+  // Of several equally small sets, it's the one with the lowest position, then the next lowest.
+  claim if result is some(holes) {
+    every other: Holes {
+      if @would_give(other, mood) and other.count() == holes.count() {
+        other == holes or labels.comes_before(holes.bits, other.bits)
+      }
+    }
+  }
+
   claim if result is none {
     every other: Holes { not @would_give(other, mood) }
   }
