@@ -133,6 +133,7 @@ pub fn reach(available: LabelSet) -> Reach {
   proof max_labels_suffice(available)
   var differences = labels.only(0)
   for count in 0..max_labels {
+    // Each turn moves the search on by one level.
     invariant is_level(available, count, differences)
     invariant any difference in 0..64 {
       labels.has(differences, difference) and not can_make(available, count - 1, difference)

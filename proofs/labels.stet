@@ -87,7 +87,6 @@ pub proof fn xor_each_keeps_count(set: LabelSet, label: Label) {
 
   if lowest(set) is some(member) {
     others = set ^ only(member)
-    count_after_flip(set, member)
     xor_each_keeps_count(others, label)
     xor_each_after_flip(set, member, label)
     count_after_flip(xor_each(set, label), member ^ label)

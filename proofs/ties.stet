@@ -84,11 +84,8 @@ proof fn member_is_step(
 
   claim labels.has(first_steps(available, labels.xor_all(subset), goals), member)
 
-  labels.count_after_flip(subset, member)
   labels.xor_all_is_exclusive_or(subset, member)
   can_make_by(available, level, subset ^ labels.only(member))
-  prove labels.has(goals, member ^ labels.xor_all(subset))
-  prove labels.has(labels.xor_each(goals, labels.xor_all(subset)), member)
 }
 
 proof fn lead_is_kept(chosen: LabelSet, other: LabelSet, label: Label) {
@@ -126,7 +123,6 @@ proof fn new_label_leads(
     left = chosen ^ other
     if (chosen & ~other) == 0 and labels.lowest(left) is some(member) {
       prove (chosen | left) == other and (chosen & left) == 0
-      labels.count_union(chosen, left)
       labels.xor_all_of_union(chosen, left)
       prove labels.xor_all(left) == (difference ^ labels.xor_all(chosen))
       member_is_step(available, count - chosen.count_ones() - 1, goals, left, member)
