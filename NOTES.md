@@ -3,6 +3,10 @@
 ## Open questions
 - Must a card outlast a fresh-field card on average, or always? Taken as always, against a card with
   the same positions and moods. That one holds 10 visits: 63 positions, at 6 for each field.
+- Should a booth notice a stray, misread or missing hole? Taken as no, since the spec makes the mood
+  the exclusive-or of all the holes. So such a card reads as another mood, with no warning: holes 5
+  and a stray 9 read as 12, and a punch that jams after the first of two holes leaves a mood that was
+  never written. Noticing would take check bits, and so fewer moods, fewer visits or a larger card.
 
 ## Rules that must always hold
 1. My card reads back as the last mood written, from its holes alone.

@@ -91,12 +91,14 @@ Running:
 ## Where the proofs stop
 - A mood or a position from your program is checked at run time, unless your build proves it to be
   in range.
-- The proofs start from the holes that a booth reports. A misread or stray hole changes the mood,
-  and nothing detects it.
+- The proofs start from the holes that a booth reports. A stray, misread or missing hole changes the
+  mood, and nothing detects it. So have a booth read the card again after punching, and write the
+  mood again if it's wrong.
 - The shortest life that a blank card can have is between 17 and 21 visits. The 17 is proved, and
   a test has moods that are refused after 21. The exact number isn't known.
 - Running out of memory isn't covered, and `positions()` builds a list. That `write` doesn't allocate
-  is checked for this project's builds, and not for an importer's or for JavaScript.
+  is checked for this project's builds, and not for JavaScript. To check it in yours, put
+  `claim never allocates` on the function that calls it.
 
 ## What's only tested
 - The wording of a refusal.
