@@ -1,27 +1,38 @@
 # Notes
 
 ## Open questions
-- Must a card outlast a fresh-field card on average, or always? Taken as always, against a card with
-  the same positions and moods. That one holds 10 visits: 63 positions, at 6 for each field.
-- Should a booth notice a stray, misread or missing hole? Taken as no, since the spec makes the mood
-  the exclusive-or of all the holes. So such a card reads as another mood, with no warning: holes 5
-  and a stray 9 read as 12, and a punch that jams after the first of two holes leaves a mood that was
-  never written. Noticing would take check bits, and so fewer moods, fewer visits or a larger card.
+None.
 
 ## Rules that must always hold
+For a plain card:
 1. My card reads back as the last mood written, from its holes alone.
 2. No booth ever needs one of my holes closed.
 3. If my pet's mood hasn't changed, nothing is punched.
 4. No booth punches more holes than the change needs.
 5. I'm turned away only if no set of the remaining positions gives the new mood, and then my card is
    as it was.
-6. My card outlasts one that spends a fresh field on every visit, whatever moods my pet has.
+6. My card always outlasts one that spends a fresh field on every visit, whatever moods my pet has.
+   That one holds 10 visits: 63 positions, at 6 for each field.
+
+For a checked card, at booths that treat it as one:
+
+7. If my sound card gains or loses any one hole, every booth reports damage. None reads a mood from
+   it, or punches it without being asked to repair it.
+8. After a write or a repair, my card is sound and reads as that mood from its holes alone. No hole
+   is closed, and no more are punched than needed.
+9. If my card is sound and my pet's mood hasn't changed, nothing is punched.
+10. I'm refused only if no set of the remaining positions leaves my card sound and reading as the
+    mood. After a refusal or a report of damage, my card is as it was.
+11. My undamaged card takes any 16 moods from blank, so it too outlasts a fresh-field card.
 
 ## Other rules
-- A blank card reads as mood 0, and every set of holes is a valid card. A stray hole can't be
-  detected: it changes the mood.
+- A blank card reads as mood 0, and every set of holes is a valid card. A plain card can't detect a
+  stray hole: it changes the mood.
 - If several sets of holes are equally small, the one with the lowest position is punched, then the
   one with the next lowest, and so on. So every booth makes the same choice.
 - A refusal is for one mood. The same card may still take another.
+- A write to a damaged card reports damage whatever the mood, even one that a repair would refuse.
+- A damaged card has no mood to repeat, so a repair of one always punches at least one hole.
+- If a damaged card can't be repaired to any mood, its wear gives 0 as the most holes next.
 - A position that's listed twice in `Holes.at` is one hole.
 - `Holes.from_bits` returns none if bit 0 is set, since there's no position 0.
