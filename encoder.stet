@@ -1,4 +1,5 @@
-// Finds the fewest labels whose exclusive-or is a given difference.
+// Finds the fewest labels whose exclusive-or is a given difference. The caller may ask for an even
+// or an odd number of them.
 //
 // There are only 64 differences, so this searches those, breadth first, and not the subsets of the
 // labels. Each level of the search is one word.
@@ -7,19 +8,40 @@ part proofs/encoder, proofs/span, proofs/ties
 
 import ./labels { Label, LabelSet }
 
-// Among seven labels of six bits, some always cancel out, so a smallest set has at most six.
-const max_labels = labels.width
+// How many labels a set may have.
+pub type Parity = either | even | odd
 
-// True if `subset` is part of `available`, and its exclusive-or is `difference`.
-pub spec fn makes(available: LabelSet, subset: LabelSet, difference: Int) -> Bool {
-  (subset & ~available) == 0 and labels.xor_all(subset) == difference
+pub fn Parity.allows(self, count: Int) -> Bool {
+  match self {
+    :either => true
+    :even => count % 2 == 0
+    :odd => count % 2 != 0
+  }
+}
+
+// The parity of the sets at a level of the search. If parity matters, the levels alternate.
+fn Parity.at_level(self, level: Int) -> Parity {
+  if self is :either { :either } else if level % 2 == 0 { :even } else { :odd }
+}
+
+// Among seven labels of six bits, some always cancel out, so a smallest set has at most six. Among
+// eight, an even number do, so a smallest even set has at most six too, and an odd one seven.
+fn Parity.max_labels(self) -> Int {
+  if self is :odd { labels.width + 1 } else { labels.width }
+}
+
+// True if `subset` is part of `available`, has that parity, and its exclusive-or is `difference`.
+pub spec fn makes(available: LabelSet, subset: LabelSet, difference: Int, parity: Parity) -> Bool {
+  (subset & ~available) == 0
+    and labels.xor_all(subset) == difference
+    and parity.allows(subset.count_ones())
 }
 
 // True if `count` or fewer of the available labels make `difference`.
-pub spec fn can_make(available: LabelSet, count: Int, difference: Int) -> Bool {
+pub spec fn can_make(available: LabelSet, count: Int, difference: Int, parity: Parity) -> Bool {
   opaque
   any subset: LabelSet {
-    makes(available, subset, difference) and subset.count_ones() <= count
+    makes(available, subset, difference, parity) and subset.count_ones() <= count
   }
 }
 
@@ -27,84 +49,103 @@ pub spec fn can_make(available: LabelSet, count: Int, difference: Int) -> Bool {
 pub spec fn wins_ties(available: LabelSet, difference: Int, chosen: LabelSet) -> Bool {
   opaque
   every other: LabelSet {
-    if makes(available, other, difference) and other.count_ones() == chosen.count_ones() {
+    if makes(available, other, difference, :either) and other.count_ones() == chosen.count_ones() {
       other == chosen or labels.comes_before(chosen, other)
     }
   }
 }
 
 // True if `level` holds just the differences that `count` labels or fewer can make.
-pub spec fn is_level(available: LabelSet, count: Int, level: LabelSet) -> Bool {
+pub spec fn is_level(available: LabelSet, count: Int, level: LabelSet, parity: Parity) -> Bool {
   every difference in 0..64 {
-    labels.has(level, difference) == can_make(available, count, difference)
+    labels.has(level, difference) == can_make(available, count, difference, parity)
   }
 }
 
-// Returns a smallest subset of `available` whose exclusive-or is `difference`, or none if no subset
-// has it. Of several, it takes the one with the lowest label, then the next lowest, and so on.
-pub fn fewest_labels(available: LabelSet, difference: Label) -> LabelSet? {
+// Returns a smallest subset of `available` that has that parity and whose exclusive-or is
+// `difference`, or none if there isn't one. Of several, it takes the one with the lowest label,
+// then the next lowest, and so on.
+pub fn fewest_labels(
+  available: LabelSet,
+  difference: Label,
+  parity: Parity = :either,
+) -> LabelSet? {
+  claim if result is some(chosen) { makes(available, chosen, difference, parity) }
   claim if result is some(chosen) {
-    (chosen & ~available) == 0 and labels.xor_all(chosen) == difference
+    not can_make(available, chosen.count_ones() - 1, difference, parity)
   }
 
-  claim if result is some(chosen) { not can_make(available, chosen.count_ones() - 1, difference) }
   claim if result is some(chosen) { wins_ties(available, difference, chosen) }
   claim if result is none {
-    every subset: LabelSet { not makes(available, subset, difference) }
+    every subset: LabelSet { not makes(available, subset, difference, parity) }
   }
 
-  claim if difference == 0 { result == 0 }
-  claim if labels.has(available, difference) { result is some(chosen) and chosen.count_ones() <= 1 }
+  claim if difference == 0 and parity.allows(0) { result == 0 }
+  claim if labels.has(available, difference) and parity.allows(1) {
+    result is some(chosen) and chosen.count_ones() <= 1
+  }
 
-  proof first_levels(available)
+  proof first_levels(available, parity)
   proof small_sets_have_no_ties(available, difference)
-  if difference == 0 { return 0 }
-  if labels.has(available, difference) { return labels.only(difference) }
+  if difference == 0 and parity.allows(0) { return 0 }
+  if labels.has(available, difference) and parity.allows(1) { return labels.only(difference) }
 
-  // within[n] is the set of differences that n labels or fewer can make.
-  var within = [labels.only(0); max_labels]
-  within[1] |= available
+  // within[n] is the set of differences that n labels or fewer can make, with that level's parity.
+  var within = [labels.only(0); labels.width + 1]
+  within[1] = with_no_labels(parity.at_level(1)) | available
   var count = 2
-  while first_steps(available, difference, within[count - 1]) == 0 {
-    invariant 2 <= count <= max_labels
-    invariant every n in 0..count { is_level(available, n, within[n]) }
-    invariant not can_make(available, count - 1, difference)
+  while not parity.allows(count) or first_steps(available, difference, within[count - 1]) == 0 {
+    invariant 2 <= count <= parity.max_labels()
+    invariant every n in 0..count { is_level(available, n, within[n], parity.at_level(n)) }
+    invariant not can_make(available, count - 1, difference, parity)
 
-    proof has_first_step(available, count - 1, within[count - 1], difference)
+    proof if parity.allows(count) {
+      has_first_step(available, count - 1, within[count - 1], difference, parity)
+    }
+
     proof max_labels_suffice(available)
-    if count == max_labels { return none }
-    within[count] = with_one_more(within[count - 1], available)
-    proof next_level(available, count - 1, within[count - 1], within[count])
+    if count == parity.max_labels() { return none }
+    within[count] = with_one_more(within[count - 1], available, parity.at_level(count))
+    proof next_level(available, count - 1, within[count - 1], within[count], parity.at_level(count))
     count += 1
   }
 
-  proof has_first_step(available, count - 1, within[count - 1], difference)
+  proof has_first_step(available, count - 1, within[count - 1], difference, parity)
 
   // No label is picked twice, since the two would cancel out and leave a smaller set.
   proof nothing_chosen_leads(available, difference, count)
   var chosen: LabelSet = 0, rest = difference
   for level in reverse 0..count {
     invariant (chosen & ~available) == 0 and (labels.xor_all(chosen) ^ rest) == difference
-    invariant chosen.count_ones() <= count - level and can_make(available, level, rest)
+    invariant chosen.count_ones() == count - level
+    invariant can_make(available, level, rest, parity.at_level(level))
     invariant leads(available, difference, count, chosen)
 
-    proof can_make_by(available, count - 1, chosen)
-    prove rest != 0
-    proof has_first_step(available, level, within[level], rest)
+    proof can_make_by(available, count - 1, chosen, parity)
+    prove needs_labels(rest, parity.at_level(level + 1))
+    proof has_first_step(available, level, within[level], rest, parity.at_level(level + 1))
     steps = first_steps(available, rest, within[level])
     label = labels.lowest(steps) else panic("each level is one label away from the one before")
-    proof lowest_step_leads(available, difference, count, chosen, rest, level, within[level], label)
+    proof lowest_step_leads(
+      available,
+      difference,
+      count,
+      chosen,
+      rest,
+      level,
+      within[level],
+      label,
+      parity,
+    )
     proof labels.xor_all_is_exclusive_or(chosen, label)
     prove labels.has(available, label) and labels.has(within[level], label ^ rest)
-    prove can_make(available, level, label ^ rest)
+    prove can_make(available, level, label ^ rest, parity.at_level(level))
     proof labels.count_after_flip(chosen, label)
     chosen ^= labels.only(label)
     rest ^= label
   }
 
   prove rest == 0
-  proof can_make_by(available, count - 1, chosen)
-  prove chosen.count_ones() == count
   proof leader_wins_ties(available, difference, chosen)
   chosen
 }
@@ -115,34 +156,35 @@ pub data Reach { differences: LabelSet, most_labels: Int }
 
 // True if `most_labels` labels make all that any number of them can, and one fewer don't.
 pub spec fn is_reach(available: LabelSet, reach: Reach) -> Bool {
-  0 <= reach.most_labels <= max_labels
-    and is_level(available, reach.most_labels, reach.differences)
+  0 <= reach.most_labels <= labels.width
+    and is_level(available, reach.most_labels, reach.differences, :either)
     and (every subset: LabelSet {
       if (subset & ~available) == 0 { labels.has(reach.differences, labels.xor_all(subset)) }
     })
     and any difference in 0..64 {
       labels.has(reach.differences, difference)
-        and not can_make(available, reach.most_labels - 1, difference)
+        and not can_make(available, reach.most_labels - 1, difference, :either)
     }
 }
 
 pub fn reach(available: LabelSet) -> Reach {
   claim is_reach(available, result)
 
-  proof first_levels(available)
+  proof first_levels(available, :either)
   proof max_labels_suffice(available)
   var differences = labels.only(0)
-  for count in 0..max_labels {
+  for count in 0..labels.width {
     // Each turn moves the search on by one level.
-    invariant is_level(available, count, differences)
+    invariant is_level(available, count, differences, :either)
     invariant any difference in 0..64 {
-      labels.has(differences, difference) and not can_make(available, count - 1, difference)
+      labels.has(differences, difference)
+        and not can_make(available, count - 1, difference, :either)
     }
 
-    wider = with_one_more(differences, available)
-    proof next_level(available, count, differences, wider)
+    wider = with_one_more(differences, available, :either)
+    proof next_level(available, count, differences, wider, :either)
     proof if wider == differences {
-      search_is_over(available, count, differences, max_labels)
+      search_is_over(available, count, differences, labels.width)
     } else {
       level_grew(available, count, differences, wider)
     }
@@ -151,7 +193,7 @@ pub fn reach(available: LabelSet) -> Reach {
     differences = wider
   }
 
-  Reach { differences, most_labels: max_labels }
+  Reach { differences, most_labels: labels.width }
 }
 
 // Returns the available labels that turn `difference` into one of `goals`.
@@ -159,20 +201,26 @@ fn first_steps(available: LabelSet, difference: Label, goals: LabelSet) -> Label
   available & labels.xor_each(goals, difference)
 }
 
-// Adds to `reached` every difference that's one available label away from it.
-fn with_one_more(reached: LabelSet, available: LabelSet) -> LabelSet {
+// The empty set makes the difference 0, unless a set has to be odd.
+fn with_no_labels(parity: Parity) -> LabelSet {
+  if parity.allows(0) { labels.only(0) } else { 0 }
+}
+
+// Returns the level after `reached`, whose sets have that parity. Each is either empty, or one
+// available label away from a set of the level before.
+fn with_one_more(reached: LabelSet, available: LabelSet, parity: Parity) -> LabelSet {
   claim every difference in 0..64 {
-    labels.has(result, difference) == is_near(reached, available, difference)
+    labels.has(result, difference) == is_near(reached, available, difference, parity)
   }
 
-  var wider = reached, untried = available
+  var wider = with_no_labels(parity), untried = available
   while labels.lowest(untried) is some(label) {
     invariant (untried & ~available) == 0
     invariant every difference in 0..64 {
-      labels.has(wider, difference) == is_near(reached, available & ~untried, difference)
+      labels.has(wider, difference) == is_near(reached, available & ~untried, difference, parity)
     }
 
-    proof near_with_one_more(reached, available & ~untried, label)
+    proof near_with_one_more(reached, available & ~untried, label, parity)
     prove (available & ~(untried & (untried - 1))) == ((available & ~untried) | labels.only(label))
     wider |= labels.xor_each(reached, label)
     untried &= untried - 1

@@ -9,14 +9,21 @@ fn set_of(members: [Int]) -> LabelSet {
 
 // `available` is in ascending order.
 fn expect_same_as_model(available: [Int]) {
-  for difference, count in model.fewest_counts(available) {
+  expect_first_subsets(available, :either, model.fewest_counts(available))
+  expect_first_subsets(available, :even, model.fewest_counts_by_parity(available, 0))
+  expect_first_subsets(available, :odd, model.fewest_counts_by_parity(available, 1))
+}
+
+fn expect_first_subsets(available: [Int], parity: Parity, counts: [Int?]) {
+  for difference, count in counts {
     expected = if count is some(size) {
       model.first_subset(available, size, difference)
     } else {
       none
     }
 
-    expect fewest_labels(set_of(available), difference) == expected.map(subset => set_of(subset))
+    expect fewest_labels(set_of(available), difference, parity)
+      == expected.map(subset => set_of(subset))
   }
 }
 
@@ -33,6 +40,20 @@ test "a tie goes to the set with the lowest label" {
 test "a difference can take six labels" {
   single_bits = set_of([1, 2, 4, 8, 16, 32])
   expect fewest_labels(single_bits, 63) == single_bits
+}
+
+test "a parity can rule out the smallest set" {
+  available = set_of([1, 2, 3, 4, 7])
+  expect fewest_labels(available, 7, :even) == set_of([3, 4])
+  expect fewest_labels(available, 6, :odd) == set_of([1, 3, 4])
+  expect fewest_labels(available, 0, :odd) == set_of([1, 2, 3])
+  expect fewest_labels(set_of([7]), 7, :even) is none
+}
+
+test "an even set can take six labels, and an odd one seven" {
+  available = set_of([1, 2, 4, 8, 16, 32, 63])
+  expect fewest_labels(available, 4, :even) == set_of([1, 2, 8, 16, 32, 63])
+  expect fewest_labels(available, 0, :odd) == available
 }
 
 test "31 labels aren't enough if they all lack a bit" {

@@ -9,8 +9,8 @@ pub fn xor_of(labels: [Int]) -> Int {
 
 // Item n is the fewest of `labels` whose exclusive-or is n, or none if no subset has it. Each label
 // in turn is either taken or left.
-pub fn fewest_counts(labels: [Int]) -> List<Int?> {
-  var counts = List<Int?>.filled(64, none)
+pub fn fewest_counts(labels: [Int], total_count: Int = 64) -> List<Int?> {
+  var counts = List<Int?>.filled(total_count, none)
   counts[0] = 0
   for label in labels {
     without_label = copy counts
@@ -22,6 +22,13 @@ pub fn fewest_counts(labels: [Int]) -> List<Int?> {
   }
 
   counts
+}
+
+// The same, of just the subsets whose size leaves `remainder` when it's divided by 2. A seventh bit
+// that's set in every label ends up set in just the odd subsets.
+pub fn fewest_counts_by_parity(labels: [Int], remainder: Int) -> List<Int?> {
+  counts = fewest_counts(labels.map(label => 64 + label), 128)
+  copy counts[64 * remainder..64 * remainder + 64]
 }
 
 // Returns the first subset, in dictionary order, that has `size` labels and makes `difference`.

@@ -195,7 +195,7 @@ pub fn Card.holes_needed(self, mood: Mood) -> Holes? {
   proof encoder.two_labels_suffice(@unpunched(), @mood() ^ mood)
   prove @unpunched().count_ones() == 63 - @holes.count()
   prove every holes: Holes {
-    @would_give(holes, mood) == encoder.makes(@unpunched(), holes.bits, @mood() ^ mood)
+    @would_give(holes, mood) == encoder.makes(@unpunched(), holes.bits, @mood() ^ mood, :either)
   } by {
     if (holes.bits & @holes.bits) == 0 { labels.xor_all_of_union(@holes.bits, holes.bits) }
   }

@@ -16,11 +16,11 @@ spec fn is_closed(span: LabelSet) -> Bool {
 }
 
 spec fn is_span(available: LabelSet, count: Int, span: LabelSet) -> Bool {
-  0 <= count <= max_labels
+  0 <= count <= labels.width
     and is_closed(span)
     and span.count_ones() == 1 << count
     and every difference in 0..64 {
-      if labels.has(span, difference) { can_make(available, count, difference) }
+      if labels.has(span, difference) { can_make(available, count, difference, :either) }
     }
 }
 
@@ -60,7 +60,7 @@ proof fn new_label_doubles(available: LabelSet, count: Int, span: LabelSet, labe
   prove wider.count_ones() == 1 << (count + 1)
 
   // This is where the six comes from: a seventh doubling wouldn't fit in 64.
-  prove count < max_labels
+  prove count < labels.width
 
   prove every a in 0..64 {
     every b in 0..64 {
@@ -71,9 +71,9 @@ proof fn new_label_doubles(available: LabelSet, count: Int, span: LabelSet, labe
   }
 
   prove every difference in 0..64 {
-    if labels.has(wider, difference) { can_make(available, count + 1, difference) }
+    if labels.has(wider, difference) { can_make(available, count + 1, difference, :either) }
   } by {
-    if not labels.has(span, difference) { add_label(available, count, difference, label) }
+    if not labels.has(span, difference) { add_label(available, count, difference, label, :either) }
   }
 }
 
@@ -89,7 +89,7 @@ proof fn grow_span(
   require labels.has(span, difference ^ labels.xor_all(rest))
   decreases rest.count_ones()
 
-  claim can_make(available, max_labels, difference)
+  claim can_make(available, labels.width, difference, :either)
 
   if labels.lowest(rest) is some(label) {
     made = difference ^ labels.xor_all(rest)
@@ -107,15 +107,17 @@ proof fn grow_span(
     }
   } else {
     labels.xor_all_is_exclusive_or(0, 0)
-    prove can_make(available, count, difference)
+    prove can_make(available, count, difference, :either)
   }
 }
 
 proof fn max_labels_suffice(available: LabelSet) {
   claim every subset: LabelSet {
-    if (subset & ~available) == 0 { can_make(available, max_labels, labels.xor_all(subset)) }
+    if (subset & ~available) == 0 {
+      can_make(available, labels.width, labels.xor_all(subset), :either)
+    }
   } by {
-    first_levels(available)
+    first_levels(available, :either)
     grow_span(available, 0, labels.only(0), subset, labels.xor_all(subset))
   }
 }

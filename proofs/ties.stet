@@ -14,7 +14,7 @@ spec fn leads_over(chosen: LabelSet, other: LabelSet) -> Bool {
 spec fn leads(available: LabelSet, difference: Label, count: Int, chosen: LabelSet) -> Bool {
   opaque
   every other: LabelSet {
-    if makes(available, other, difference) and other.count_ones() == count {
+    if makes(available, other, difference, :either) and other.count_ones() == count {
       leads_over(chosen, other)
     }
   }
@@ -43,7 +43,7 @@ proof fn small_sets_have_no_ties(available: LabelSet, difference: Label) {
 
   prove labels.only(difference).count_ones() == 1
   prove every other: LabelSet {
-    if makes(available, other, difference) and other.count_ones() == 1 {
+    if makes(available, other, difference, :either) and other.count_ones() == 1 {
       other == labels.only(difference)
     }
   } by {
@@ -55,20 +55,37 @@ proof fn nothing_chosen_leads(available: LabelSet, difference: Label, count: Int
   claim leads(available, difference, count, 0)
 }
 
-proof fn add_labels(available: LabelSet, count: Int, difference: Label, more: LabelSet) {
-  require can_make(available, count, difference), (more & ~available) == 0
+proof fn add_labels(
+  available: LabelSet,
+  count: Int,
+  difference: Label,
+  more: LabelSet,
+  parity: Parity,
+) {
+  require can_make(available, count, difference, parity), (more & ~available) == 0
   decreases more.count_ones()
 
-  claim can_make(available, count + more.count_ones(), difference ^ labels.xor_all(more))
+  claim can_make(
+    available,
+    count + more.count_ones(),
+    difference ^ labels.xor_all(more),
+    parity.after(more.count_ones()),
+  )
 
   labels.xor_all_is_exclusive_or(0, 0)
   if labels.lowest(more) is some(label) {
     others = more ^ labels.only(label)
     labels.count_after_flip(more, label)
     labels.xor_all_is_exclusive_or(more, label)
-    add_labels(available, count, difference, others)
+    add_labels(available, count, difference, others, parity)
     prove (label ^ (difference ^ labels.xor_all(more))) == (difference ^ labels.xor_all(others))
-    add_label(available, count + others.count_ones(), difference ^ labels.xor_all(more), label)
+    add_label(
+      available,
+      count + others.count_ones(),
+      difference ^ labels.xor_all(more),
+      label,
+      parity.after(more.count_ones()),
+    )
   }
 }
 
@@ -78,14 +95,16 @@ proof fn member_is_step(
   goals: LabelSet,
   subset: LabelSet,
   member: Label,
+  parity: Parity,
 ) {
-  require is_level(available, level, goals), labels.has(subset, member)
+  require is_level(available, level, goals, parity), labels.has(subset, member)
   require (subset & ~available) == 0, subset.count_ones() == level + 1
+  require parity.allows(subset.count_ones() - 1)
 
   claim labels.has(first_steps(available, labels.xor_all(subset), goals), member)
 
   labels.xor_all_is_exclusive_or(subset, member)
-  can_make_by(available, level, subset ^ labels.only(member))
+  can_make_by(available, level, subset ^ labels.only(member), parity)
 }
 
 proof fn lead_is_kept(chosen: LabelSet, other: LabelSet, label: Label) {
@@ -108,15 +127,17 @@ proof fn new_label_leads(
   chosen: LabelSet,
   goals: LabelSet,
   label: Label,
+  parity: Parity,
 ) {
   require leads(available, difference, count, chosen), not labels.has(chosen, label)
-  require is_level(available, count - chosen.count_ones() - 1, goals)
+  require is_level(available, count - chosen.count_ones() - 1, goals, parity)
+  require 0 <= count <= 64, parity.allows(count - chosen.count_ones() - 1)
   require labels.lowest(first_steps(available, difference ^ labels.xor_all(chosen), goals)) == label
 
   claim leads(available, difference, count, chosen ^ labels.only(label))
 
   prove every other: LabelSet {
-    if makes(available, other, difference) and other.count_ones() == count {
+    if makes(available, other, difference, :either) and other.count_ones() == count {
       leads_over(chosen ^ labels.only(label), other)
     }
   } by {
@@ -125,7 +146,7 @@ proof fn new_label_leads(
       prove (chosen | left) == other and (chosen & left) == 0
       labels.xor_all_of_union(chosen, left)
       prove labels.xor_all(left) == (difference ^ labels.xor_all(chosen))
-      member_is_step(available, count - chosen.count_ones() - 1, goals, left, member)
+      member_is_step(available, count - chosen.count_ones() - 1, goals, left, member, parity)
       lowest_is_lowest(first_steps(available, labels.xor_all(left), goals), label, member)
     }
 
@@ -133,8 +154,8 @@ proof fn new_label_leads(
   }
 }
 
-// One turn of the encoder's last loop. A label that was picked twice, or a step too few so far,
-// would give a smaller set than the smallest.
+// One turn of the encoder's last loop. A label that was picked twice would give a smaller set than
+// the smallest.
 proof fn lowest_step_leads(
   available: LabelSet,
   difference: Label,
@@ -144,24 +165,27 @@ proof fn lowest_step_leads(
   level: Int,
   goals: LabelSet,
   label: Label,
+  parity: Parity,
 ) {
   require leads(available, difference, count, chosen),
-    not can_make(available, count - 1, difference)
+    not can_make(available, count - 1, difference, parity)
   require (chosen & ~available) == 0, (labels.xor_all(chosen) ^ rest) == difference
-  require chosen.count_ones() <= count - level - 1, is_level(available, level, goals)
+  require 0 <= level < count <= 64, chosen.count_ones() == count - level - 1, parity.allows(count)
+  require is_level(available, level, goals, parity.at_level(level))
   require labels.lowest(first_steps(available, rest, goals)) == label
 
+  claim not labels.has(chosen, label)
   claim leads(available, difference, count, chosen ^ labels.only(label))
 
   next = chosen ^ labels.only(label)
   prove labels.has(available, label) and labels.has(goals, label ^ rest)
   labels.xor_all_is_exclusive_or(chosen, label)
   labels.count_after_flip(chosen, label)
-  add_labels(available, level, label ^ rest, next)
+  add_labels(available, level, label ^ rest, next, parity.at_level(level))
   prove ((label ^ rest) ^ labels.xor_all(next)) == difference
   prove level + next.count_ones() >= count
   prove (difference ^ labels.xor_all(chosen)) == rest
-  new_label_leads(available, difference, count, chosen, goals, label)
+  new_label_leads(available, difference, count, chosen, goals, label, parity.at_level(level))
 }
 
 proof fn leader_wins_ties(available: LabelSet, difference: Label, chosen: LabelSet) {
@@ -170,7 +194,7 @@ proof fn leader_wins_ties(available: LabelSet, difference: Label, chosen: LabelS
   claim wins_ties(available, difference, chosen)
 
   prove every other: LabelSet {
-    if makes(available, other, difference) and other.count_ones() == chosen.count_ones() {
+    if makes(available, other, difference, :either) and other.count_ones() == chosen.count_ones() {
       other == chosen or labels.comes_before(chosen, other)
     }
   } by {

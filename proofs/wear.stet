@@ -3,7 +3,8 @@
 part of petcard
 
 proof fn subset_gives_mood(card: Card, mood: Mood, limit: Int, subset: u64) {
-  require encoder.makes(card.unpunched(), subset, card.mood() ^ mood), subset.count_ones() <= limit
+  require encoder.makes(card.unpunched(), subset, card.mood() ^ mood, :either),
+    subset.count_ones() <= limit
 
   claim card.can_give_within(mood, limit)
 
@@ -15,18 +16,18 @@ proof fn subset_gives_mood(card: Card, mood: Mood, limit: Int, subset: u64) {
 proof fn holes_make_difference(card: Card, mood: Mood, limit: Int, holes: Holes) {
   require card.would_give(holes, mood), holes.bits.count_ones() <= limit
 
-  claim encoder.can_make(card.unpunched(), limit, card.mood() ^ mood)
+  claim encoder.can_make(card.unpunched(), limit, card.mood() ^ mood, :either)
 
   labels.xor_all_of_union(card.holes.bits, holes.bits)
-  prove encoder.makes(card.unpunched(), holes.bits, card.mood() ^ mood)
+  prove encoder.makes(card.unpunched(), holes.bits, card.mood() ^ mood, :either)
 }
 
 proof fn mood_is_difference(card: Card, mood: Mood, limit: Int) {
   claim card.can_give_within(mood, limit)
-    == encoder.can_make(card.unpunched(), limit, card.mood() ^ mood)
+    == encoder.can_make(card.unpunched(), limit, card.mood() ^ mood, :either)
 
   prove every subset: u64 {
-    if encoder.makes(card.unpunched(), subset, card.mood() ^ mood)
+    if encoder.makes(card.unpunched(), subset, card.mood() ^ mood, :either)
         and subset.count_ones() <= limit {
       card.can_give_within(mood, limit)
     }
@@ -36,7 +37,7 @@ proof fn mood_is_difference(card: Card, mood: Mood, limit: Int) {
 
   prove every holes: Holes {
     if card.would_give(holes, mood) and holes.bits.count_ones() <= limit {
-      encoder.can_make(card.unpunched(), limit, card.mood() ^ mood)
+      encoder.can_make(card.unpunched(), limit, card.mood() ^ mood, :either)
     }
   } by {
     holes_make_difference(card, mood, limit, holes)
@@ -87,7 +88,7 @@ proof fn reach_finds_costliest_mood(card: Card, reach: encoder.Reach) {
 
   prove every difference in 0..64 {
     if labels.has(reach.differences, difference)
-        and not encoder.can_make(card.unpunched(), reach.most_labels - 1, difference) {
+        and not encoder.can_make(card.unpunched(), reach.most_labels - 1, difference, :either) {
       any mood in 0..64 {
         card.can_give(mood) and not card.can_give_within(mood, reach.most_labels - 1)
       }
