@@ -6,7 +6,7 @@ pub module
 
 must not panic
 
-part proofs/wear
+part checked, proofs/wear
 
 import ./encoder
 import ./labels
