@@ -27,3 +27,37 @@ pub fn CheckedCard.mood(self) -> Mood fails Damaged {
   if not @is_sound() { fail Damaged {} }
   labels.xor_all(@holes.bits)
 }
+
+// Changes the mood with as few new holes as leave the card sound, and returns those holes for the
+// booth to punch. It never punches a damaged card.
+pub fn CheckedCard.write(edit self, mood: Mood) -> Holes fails Damaged | Refused {
+  if not @is_sound() { fail Damaged {} }
+  @repair(mood)
+}
+
+// Makes the card sound and read as `mood`, with as few new holes as possible, and returns those
+// holes for the booth to punch. On a sound card, that's just what `write` does.
+pub fn CheckedCard.repair(edit self, mood: Mood) -> Holes fails Refused {
+  new_holes = @holes_to_repair(mood)
+  @holes.bits |= new_holes.bits
+  new_holes
+}
+
+// Returns the holes that `write` would punch, or fails as it would.
+pub fn CheckedCard.holes_to_write(self, mood: Mood) -> Holes fails Damaged | Refused {
+  if not @is_sound() { fail Damaged {} }
+  @holes_to_repair(mood)
+}
+
+// Returns the holes that `repair` would punch, or fails as it would.
+pub fn CheckedCard.holes_to_repair(self, mood: Mood) -> Holes fails Refused {
+  difference = labels.xor_all(@holes.bits) ^ mood
+  bits = encoder.fewest_labels(@holes.unpunched(), difference, @parity_needed())
+    else fail Refused { mood }
+  Holes { bits }
+}
+
+// An even number of new holes keeps a card sound, and an odd number makes a damaged one sound.
+fn CheckedCard.parity_needed(self) -> encoder.Parity {
+  if @is_sound() { :even } else { :odd }
+}

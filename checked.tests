@@ -1,6 +1,6 @@
 import random
 import ./model
-import ./petcard { CheckedCard, Damaged, Holes, Position }
+import ./petcard { Card, CheckedCard, Damaged, Holes, Mood, Position, Refused }
 
 const all_positions: List<Position> = List.filled_by(63, n => n + 1)
 
@@ -34,5 +34,166 @@ test "gaining or losing any one hole damages a sound card" {
   for fault in all_positions {
     card = card_with(all_positions.filter(position => punched.has(position) != (position == fault)))
     expect card.mood() fails Damaged {}
+
+    var written = copy card
+    expect written.write(rng.below(64)) fails Damaged {}
+    expect written == card
   }
+}
+
+test "a write punches pairs of holes, and nothing for the same mood" {
+  var card = CheckedCard.new()
+  expect card.write(5).positions() == [1, 4]
+  expect card.write(5).positions() == []
+  expect card.write(0).positions() == [2, 7]
+  expect card.write(63).positions() == [3, 60]
+  expect card.mood() == 63 and card == card_with([1, 2, 3, 4, 7, 60])
+}
+
+test "a card with a stray hole isn't written, whatever the mood" {
+  var card = card_with([1, 4, 9])
+  expect card.write(each(5, 12)) fails Damaged {}
+  expect card == card_with([1, 4, 9])
+}
+
+test "a card with a stray hole is repaired to the mood that it's given" {
+  var card = card_with([1, 4, 9]), other = card_with([1, 4, 9])
+  expect card.repair(5).positions() == [2, 3, 8] and card.mood() == 5
+  expect other.repair(12).positions() == [2, 5, 7] and other.mood() == 12
+}
+
+test "a repair finishes a jammed punch" {
+  var card = card_with([1, 4, 2])
+  expect card.holes_to_write(0) fails Damaged {}
+  expect card.holes_to_repair(0).positions() == [7] and card == card_with([1, 2, 4])
+  expect card.repair(0).positions() == [7] and card.mood() == 0
+}
+
+test "two stray holes go unnoticed" {
+  var card = card_with([1, 4, 9, 10])
+  expect card.mood() == 6
+  expect card.repair(6).positions() == [] and card == card_with([1, 4, 9, 10])
+}
+
+test "a write can take six holes where a plain card takes one" {
+  var card = card_with_only([1, 2, 4, 8, 16, 32, 63]), plain = Card.from_holes(card.holes)
+  expect card.mood() == 0
+  expect card.write(4).positions() == [1, 2, 8, 16, 32, 63]
+  expect plain.write(4).positions() == [4]
+}
+
+test "a write is refused if only an odd number of holes would give the mood" {
+  var card = card_with_only([5]), plain = Card.from_holes(card.holes)
+  expect card.write(5).positions() == []
+  expect card.write(0) fails Refused { mood: 0 }
+  expect card == card_with_only([5])
+
+  // A plain booth takes it, and so damages it.
+  expect plain.write(0).positions() == [5]
+  expect CheckedCard.from_holes(plain.holes).mood() fails Damaged {}
+}
+
+test "a write reports damage even for a mood that a repair refuses" {
+  var card = card_with_only([1, 2])
+  expect card.write(3) fails Damaged {}
+  expect card.repair(3) fails Refused { mood: 3 }
+  expect card == card_with_only([1, 2])
+  expect card.repair(1).positions() == [2]
+}
+
+test "a full card can't be repaired" {
+  mood = each(0..64)
+  var card = card_with_only([])
+  expect card.repair(mood) fails Refused(refusal) and refusal.mood == mood
+  expect card == card_with_only([])
+}
+
+type Outcome = punches(List<Int>) | refused(Int) | damaged
+
+fn outcome_of(call: fn() -> Holes fails Damaged | Refused) -> Outcome {
+  holes = call() catch failure {
+    return match failure {
+      Damaged(_) => :damaged
+      Refused(refusal) => :refused(refusal.mood)
+    }
+  }
+
+  :punches(holes.positions().map(position => Int(position)))
+}
+
+fn model_repair(punched: [Int], mood: Int) -> Outcome {
+  unpunched = all_positions.filter(position => not punched.has(position))
+  difference = model.xor_of(punched) ^ mood
+  counts = model.fewest_counts_by_parity(unpunched, punched.size % 2)
+  fewest = counts[difference] else return :refused(mood)
+  :punches(model.first_subset(unpunched, fewest, difference) else panic("the model counted one"))
+}
+
+type Step = write(Mood) | repair(Mood) | flip(Position)
+
+fn expect_step_follows_model(edit card: CheckedCard, step: Step) {
+  before = card.holes.positions()
+  match step {
+    :write(mood) => {
+      expected = if before.size % 2 == 0 { model_repair(before, mood) } else { :damaged }
+      expect outcome_of(() => card.holes_to_write(mood)) == expected
+      expect outcome_of(() => card.write(mood)) == expected
+      expect_card_after(card, before, mood, expected)
+    }
+    :repair(mood) => {
+      expected = model_repair(before, mood)
+      expect outcome_of(() => card.holes_to_repair(mood)) == expected
+      expect outcome_of(() => card.repair(mood)) == expected
+      expect_card_after(card, before, mood, expected)
+    }
+    :flip(fault) => {
+      card =
+        card_with(all_positions.filter(position => before.has(position) != (position == fault)))
+    }
+  }
+}
+
+fn expect_card_after(card: CheckedCard, before: [Int], mood: Mood, outcome: Outcome) {
+  after = card.holes.positions()
+  if outcome is :punches(added) {
+    expect after == (before + added).sorted() and card_with(after).mood() == mood
+  } else {
+    expect after == before
+  }
+}
+
+test "writes and repairs follow the model, from a blank card until long after it's worn out" {
+  var rng = random.new(each(0..100)), card = CheckedCard.new()
+  for _ in 0..120 {
+    expect_step_follows_model(edit card, match rng.below(8) {
+      0 => :flip(1 + rng.below(63))
+      1..=3 => :repair(rng.below(64))
+      else => :write(rng.below(64))
+    })
+  }
+}
+
+test "a checked card that someone else punched follows the model" (
+  some_positions: List<Position>,
+  steps: List<Step>,
+) {
+  for start in [card_with(some_positions), card_with_only(some_positions)] {
+    var card = copy start
+    for step in steps { expect_step_follows_model(edit card, step) }
+  }
+}
+
+test "a blank checked card takes any 16 moods" (moods: [Mood; 16]) {
+  var card = CheckedCard.new()
+  for mood in moods { _ = card.write(mood) }
+  expect card.mood() == moods[15]
+}
+
+// The positions that are left then all have the bit 32, so an even number of them can't change it.
+test "moods that use up the positions 1 to 32 wear out a checked card in 16 visits" {
+  var card = CheckedCard.new()
+  for low in 1..32 by 2 { _ = card.write(card.mood() ^ low ^ (low + 1)) }
+
+  expect card == card_with(all_positions[..32]) and card.mood() == 32
+  expect card.write(0) fails Refused { mood: 0 }
 }

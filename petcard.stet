@@ -93,7 +93,8 @@ pub fn Card.mood(self) -> Mood {
   labels.xor_all(@holes.bits)
 }
 
-// No set of the card's unpunched positions gives `mood`. Other moods may still be possible.
+// No set of the card's unpunched positions gives `mood`, and on a checked card, leaves it sound.
+// Other moods may still be possible.
 pub data Refused { mood: Mood }
 
 Refused is Shown {
@@ -192,15 +193,16 @@ pub fn Card.holes_needed(self, mood: Mood) -> Holes? {
   claim never panics
   claim terminates
 
-  proof encoder.two_labels_suffice(@unpunched(), @mood() ^ mood)
-  prove @unpunched().count_ones() == 63 - @holes.count()
+  proof encoder.two_labels_suffice(@holes.unpunched(), @mood() ^ mood)
+  prove @holes.unpunched().count_ones() == 63 - @holes.count()
   prove every holes: Holes {
-    @would_give(holes, mood) == encoder.makes(@unpunched(), holes.bits, @mood() ^ mood, :either)
+    @would_give(holes, mood)
+      == encoder.makes(@holes.unpunched(), holes.bits, @mood() ^ mood, :either)
   } by {
     if (holes.bits & @holes.bits) == 0 { labels.xor_all_of_union(@holes.bits, holes.bits) }
   }
 
-  Holes { bits: try encoder.fewest_labels(@unpunched(), @mood() ^ mood) }
+  Holes { bits: try encoder.fewest_labels(@holes.unpunched(), @mood() ^ mood) }
 }
 
 // A count of holes doesn't say what a card is still good for, since that depends on which positions
@@ -234,7 +236,7 @@ pub fn Card.wear(self) -> Wear {
 
   claim terminates
 
-  reach = encoder.reach(@unpunched())
+  reach = encoder.reach(@holes.unpunched())
   proof reach_counts_moods(self, reach)
   proof reach_finds_costliest_mood(self, reach)
   Wear {
@@ -245,4 +247,4 @@ pub fn Card.wear(self) -> Wear {
   }
 }
 
-fn Card.unpunched(self) -> labels.LabelSet { ~(@holes.bits | labels.only(0)) }
+fn Holes.unpunched(self) -> labels.LabelSet { ~(@bits | labels.only(0)) }

@@ -3,7 +3,7 @@
 part of petcard
 
 proof fn subset_gives_mood(card: Card, mood: Mood, limit: Int, subset: u64) {
-  require encoder.makes(card.unpunched(), subset, card.mood() ^ mood, :either),
+  require encoder.makes(card.holes.unpunched(), subset, card.mood() ^ mood, :either),
     subset.count_ones() <= limit
 
   claim card.can_give_within(mood, limit)
@@ -16,18 +16,18 @@ proof fn subset_gives_mood(card: Card, mood: Mood, limit: Int, subset: u64) {
 proof fn holes_make_difference(card: Card, mood: Mood, limit: Int, holes: Holes) {
   require card.would_give(holes, mood), holes.bits.count_ones() <= limit
 
-  claim encoder.can_make(card.unpunched(), limit, card.mood() ^ mood, :either)
+  claim encoder.can_make(card.holes.unpunched(), limit, card.mood() ^ mood, :either)
 
   labels.xor_all_of_union(card.holes.bits, holes.bits)
-  prove encoder.makes(card.unpunched(), holes.bits, card.mood() ^ mood, :either)
+  prove encoder.makes(card.holes.unpunched(), holes.bits, card.mood() ^ mood, :either)
 }
 
 proof fn mood_is_difference(card: Card, mood: Mood, limit: Int) {
   claim card.can_give_within(mood, limit)
-    == encoder.can_make(card.unpunched(), limit, card.mood() ^ mood, :either)
+    == encoder.can_make(card.holes.unpunched(), limit, card.mood() ^ mood, :either)
 
   prove every subset: u64 {
-    if encoder.makes(card.unpunched(), subset, card.mood() ^ mood, :either)
+    if encoder.makes(card.holes.unpunched(), subset, card.mood() ^ mood, :either)
         and subset.count_ones() <= limit {
       card.can_give_within(mood, limit)
     }
@@ -37,7 +37,7 @@ proof fn mood_is_difference(card: Card, mood: Mood, limit: Int) {
 
   prove every holes: Holes {
     if card.would_give(holes, mood) and holes.bits.count_ones() <= limit {
-      encoder.can_make(card.unpunched(), limit, card.mood() ^ mood, :either)
+      encoder.can_make(card.holes.unpunched(), limit, card.mood() ^ mood, :either)
     }
   } by {
     holes_make_difference(card, mood, limit, holes)
@@ -45,17 +45,17 @@ proof fn mood_is_difference(card: Card, mood: Mood, limit: Int) {
 }
 
 proof fn reach_has_mood(card: Card, reach: encoder.Reach, mood: Mood) {
-  require encoder.is_reach(card.unpunched(), reach)
+  require encoder.is_reach(card.holes.unpunched(), reach)
 
   claim card.can_give(mood) == labels.has(reach.differences, card.mood() ^ mood)
   claim card.can_give(mood) == card.can_give_within(mood, reach.most_labels)
 
   mood_is_difference(card, mood, position_count)
-  encoder.reach_is_last_level(card.unpunched(), reach, position_count)
+  encoder.reach_is_last_level(card.holes.unpunched(), reach, position_count)
 }
 
 proof fn reach_counts_moods(card: Card, reach: encoder.Reach) {
-  require encoder.is_reach(card.unpunched(), reach)
+  require encoder.is_reach(card.holes.unpunched(), reach)
 
   claim 64 - reach.differences.count_ones()
     == range_list(0, 64).count(mood => not card.can_give(mood))
@@ -74,7 +74,7 @@ proof fn reach_counts_moods(card: Card, reach: encoder.Reach) {
 }
 
 proof fn reach_finds_costliest_mood(card: Card, reach: encoder.Reach) {
-  require encoder.is_reach(card.unpunched(), reach)
+  require encoder.is_reach(card.holes.unpunched(), reach)
 
   claim every mood in 0..64 {
     card.can_give(mood) == card.can_give_within(mood, reach.most_labels)
@@ -88,7 +88,12 @@ proof fn reach_finds_costliest_mood(card: Card, reach: encoder.Reach) {
 
   prove every difference in 0..64 {
     if labels.has(reach.differences, difference)
-        and not encoder.can_make(card.unpunched(), reach.most_labels - 1, difference, :either) {
+        and not encoder.can_make(
+          card.holes.unpunched(),
+          reach.most_labels - 1,
+          difference,
+          :either,
+        ) {
       any mood in 0..64 {
         card.can_give(mood) and not card.can_give_within(mood, reach.most_labels - 1)
       }
