@@ -57,6 +57,9 @@ pub fn CheckedCard.holes_to_repair(self, mood: Mood) -> Holes fails Refused {
   Holes { bits }
 }
 
+// Reports on the next write if the card is sound, and on the next repair if it's damaged.
+pub fn CheckedCard.wear(self) -> Wear { @holes.wear(@parity_needed()) }
+
 // An even number of new holes keeps a card sound, and an odd number makes a damaged one sound.
 fn CheckedCard.parity_needed(self) -> encoder.Parity {
   if @is_sound() { :even } else { :odd }

@@ -1,6 +1,6 @@
 import random
 import ./model
-import ./petcard { Card, CheckedCard, Damaged, Holes, Mood, Position, Refused }
+import ./petcard { Card, CheckedCard, Damaged, Holes, Mood, Position, Refused, Wear }
 
 const all_positions: List<Position> = List.filled_by(63, n => n + 1)
 
@@ -180,6 +180,35 @@ test "a checked card that someone else punched follows the model" (
   for start in [card_with(some_positions), card_with_only(some_positions)] {
     var card = copy start
     for step in steps { expect_step_follows_model(edit card, step) }
+  }
+}
+
+fn wear_numbers(card: CheckedCard) -> (Int, Int, Int, Int) {
+  Wear { punched, unpunched, refused_moods, most_holes_next } = card.wear()
+  (punched, unpunched, refused_moods, most_holes_next)
+}
+
+test "a sound card's wear is about its next write" {
+  expect wear_numbers(CheckedCard.new()) == (0, 63, 0, 2)
+  expect wear_numbers(card_with([1, 2, 3, 4, 7, 60])) == (6, 57, 0, 2)
+  expect wear_numbers(card_with_only([1, 2, 4, 8, 16, 32, 63])) == (56, 7, 0, 6)
+  expect wear_numbers(card_with_only([5])) == (62, 1, 63, 0)
+}
+
+test "a damaged card's wear is about its next repair" {
+  expect wear_numbers(card_with([1, 4, 9])) == (3, 60, 0, 3)
+  expect wear_numbers(card_with_only([1, 2])) == (61, 2, 62, 1)
+  expect wear_numbers(card_with_only([])) == (63, 0, 64, 0)
+}
+
+test "wear agrees with the model on checked cards with any number of holes" {
+  size = each(0..=63)
+  var rng = random.new(size)
+  for _ in 0..20 {
+    unpunched = rng.sample(all_positions, size)
+    counts = model.fewest_counts_by_parity(unpunched, (63 - size) % 2).filter_map(count => count)
+    expect wear_numbers(card_with_only(unpunched))
+      == (63 - size, size, 64 - counts.size, counts.max() else 0)
   }
 }
 

@@ -150,50 +150,50 @@ pub fn fewest_labels(
   chosen
 }
 
-// The differences that some subset of the labels can make, including 0, and how many labels the
-// hardest of them needs.
+// The differences that some subset of the labels can make, and how many labels the hardest of them
+// needs. If there are none, as with odd subsets of no labels, that's 0.
 pub data Reach { differences: LabelSet, most_labels: Int }
 
 // True if `most_labels` labels make all that any number of them can, and one fewer don't.
-pub spec fn is_reach(available: LabelSet, reach: Reach) -> Bool {
-  0 <= reach.most_labels <= labels.width
-    and is_level(available, reach.most_labels, reach.differences, :either)
+pub spec fn is_reach(available: LabelSet, reach: Reach, parity: Parity) -> Bool {
+  0 <= reach.most_labels <= parity.max_labels()
+    and is_level(available, reach.most_labels, reach.differences, parity)
     and (every subset: LabelSet {
-      if (subset & ~available) == 0 { labels.has(reach.differences, labels.xor_all(subset)) }
+      if (subset & ~available) == 0 and parity.allows(subset.count_ones()) {
+        labels.has(reach.differences, labels.xor_all(subset))
+      }
     })
-    and any difference in 0..64 {
-      labels.has(reach.differences, difference)
-        and not can_make(available, reach.most_labels - 1, difference, :either)
-    }
+    and needs_most_labels(available, reach, parity)
 }
 
-pub fn reach(available: LabelSet) -> Reach {
-  claim is_reach(available, result)
+pub spec fn needs_most_labels(available: LabelSet, reach: Reach, parity: Parity) -> Bool {
+  if reach.differences == 0 { return reach.most_labels == 0 }
+  any difference in 0..64 {
+    labels.has(reach.differences, difference)
+      and not can_make(available, reach.most_labels - 1, difference, parity)
+  }
+}
 
-  proof first_levels(available, :either)
+pub fn reach(available: LabelSet, parity: Parity) -> Reach {
+  claim is_reach(available, result, parity)
+
+  proof first_levels(available, parity)
   proof max_labels_suffice(available)
-  var differences = labels.only(0)
-  for count in 0..labels.width {
+  var found = Reach { differences: with_no_labels(parity), most_labels: 0 }, level = labels.only(0)
+  for count in 1..parity.max_labels() + 1 {
     // Each turn moves the search on by one level.
-    invariant is_level(available, count, differences, :either)
-    invariant any difference in 0..64 {
-      labels.has(differences, difference)
-        and not can_make(available, count - 1, difference, :either)
-    }
+    invariant is_level(available, count - 1, level, parity.at_level(count - 1))
+    invariant is_level(available, count - 1, found.differences, parity)
+    invariant is_level(available, found.most_labels, found.differences, parity)
+    invariant 0 <= found.most_labels < count and needs_most_labels(available, found, parity)
 
-    wider = with_one_more(differences, available, :either)
-    proof next_level(available, count, differences, wider, :either)
-    proof if wider == differences {
-      search_is_over(available, count, differences, labels.width)
-    } else {
-      level_grew(available, count, differences, wider)
-    }
-
-    if wider == differences { return Reach { differences, most_labels: count } }
-    differences = wider
+    level = with_one_more(level, available, parity.at_level(count))
+    if not parity.allows(count) { continue }
+    if level == found.differences { return found }
+    found = Reach { differences: level, most_labels: count }
   }
 
-  Reach { differences, most_labels: labels.width }
+  found
 }
 
 // Returns the available labels that turn `difference` into one of `goals`.

@@ -206,7 +206,7 @@ pub fn Card.holes_needed(self, mood: Mood) -> Holes? {
 }
 
 // A count of holes doesn't say what a card is still good for, since that depends on which positions
-// are left. So this also says what the next write can do.
+// are left. So this also says what the next write can do, or on a damaged card, the next repair.
 pub data Wear {
   punched: Int,
   unpunched: Int,
@@ -214,7 +214,7 @@ pub data Wear {
   // How many moods the next write would refuse. While this is 0, the next visit is safe.
   refused_moods: Int,
 
-  // The most holes that the next write could punch.
+  // The most holes that the next write could punch, or 0 if it would refuse every mood.
   most_holes_next: Int,
 }
 
@@ -236,12 +236,15 @@ pub fn Card.wear(self) -> Wear {
 
   claim terminates
 
-  reach = encoder.reach(@holes.unpunched())
-  proof reach_counts_moods(self, reach)
-  proof reach_finds_costliest_mood(self, reach)
+  @holes.wear(:either)
+}
+
+// The wear of a card with these holes, whose next set of holes has to have that parity.
+fn Holes.wear(self, parity: encoder.Parity) -> Wear {
+  reach = encoder.reach(@unpunched(), parity)
   Wear {
-    punched: @holes.count(),
-    unpunched: position_count - @holes.count(),
+    punched: @count(),
+    unpunched: position_count - @count(),
     refused_moods: mood_count - reach.differences.count_ones(),
     most_holes_next: reach.most_labels,
   }

@@ -240,7 +240,7 @@ proof fn level_grew(available: LabelSet, count: Int, level: LabelSet, wider: Lab
 }
 
 pub proof fn reach_is_last_level(available: LabelSet, found: Reach, later: Int) {
-  require is_reach(available, found), later >= found.most_labels
+  require is_reach(available, found, :either), later >= found.most_labels
 
   claim is_level(available, later, found.differences, :either)
 }

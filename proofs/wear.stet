@@ -45,7 +45,7 @@ proof fn mood_is_difference(card: Card, mood: Mood, limit: Int) {
 }
 
 proof fn reach_has_mood(card: Card, reach: encoder.Reach, mood: Mood) {
-  require encoder.is_reach(card.holes.unpunched(), reach)
+  require encoder.is_reach(card.holes.unpunched(), reach, :either)
 
   claim card.can_give(mood) == labels.has(reach.differences, card.mood() ^ mood)
   claim card.can_give(mood) == card.can_give_within(mood, reach.most_labels)
@@ -55,7 +55,7 @@ proof fn reach_has_mood(card: Card, reach: encoder.Reach, mood: Mood) {
 }
 
 proof fn reach_counts_moods(card: Card, reach: encoder.Reach) {
-  require encoder.is_reach(card.holes.unpunched(), reach)
+  require encoder.is_reach(card.holes.unpunched(), reach, :either)
 
   claim 64 - reach.differences.count_ones()
     == range_list(0, 64).count(mood => not card.can_give(mood))
@@ -74,7 +74,7 @@ proof fn reach_counts_moods(card: Card, reach: encoder.Reach) {
 }
 
 proof fn reach_finds_costliest_mood(card: Card, reach: encoder.Reach) {
-  require encoder.is_reach(card.holes.unpunched(), reach)
+  require encoder.is_reach(card.holes.unpunched(), reach, :either)
 
   claim every mood in 0..64 {
     card.can_give(mood) == card.can_give_within(mood, reach.most_labels)
