@@ -65,7 +65,9 @@ pub spec fn is_level(available: LabelSet, count: Int, level: LabelSet, parity: P
 // Returns a smallest subset of `available` that has that parity and whose exclusive-or is
 // `difference`, or none if there isn't one. Of several, it takes the one with the lowest label,
 // then the next lowest, and so on.
-pub fn fewest_labels(
+//
+// It's inline so that a plain card's parity, which is a constant, costs nothing.
+pub inline fn fewest_labels(
   available: LabelSet,
   difference: Label,
   parity: Parity = :either,
