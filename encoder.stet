@@ -4,7 +4,7 @@
 // There are only 64 differences, so this searches those, breadth first, and not the subsets of the
 // labels. Each level of the search is one word.
 
-part proofs/encoder, proofs/span, proofs/ties
+part proofs/encoder, proofs/parity, proofs/span, proofs/ties
 
 import ./labels { Label, LabelSet }
 
@@ -105,13 +105,15 @@ pub inline fn fewest_labels(
       has_first_step(available, count - 1, within[count - 1], difference, parity)
     }
 
-    proof max_labels_suffice(available)
+    proof level_without_sets(available, count, parity)
+    proof max_labels_suffice(available, parity)
     if count == parity.max_labels() { return none }
     within[count] = with_one_more(within[count - 1], available, parity.at_level(count))
     proof next_level(available, count - 1, within[count - 1], within[count], parity.at_level(count))
     count += 1
   }
 
+  prove parity.allows(count)
   proof has_first_step(available, count - 1, within[count - 1], difference, parity)
 
   // No label is picked twice, since the two would cancel out and leave a smaller set.
@@ -123,8 +125,7 @@ pub inline fn fewest_labels(
     invariant can_make(available, level, rest, parity.at_level(level))
     invariant leads(available, difference, count, chosen)
 
-    proof can_make_by(available, count - 1, chosen, parity)
-    prove needs_labels(rest, parity.at_level(level + 1))
+    proof steps_are_left(available, difference, count, chosen, rest, level, parity)
     proof has_first_step(available, level, within[level], rest, parity.at_level(level + 1))
     steps = first_steps(available, rest, within[level])
     label = labels.lowest(steps) else panic("each level is one label away from the one before")
@@ -180,7 +181,7 @@ pub fn reach(available: LabelSet, parity: Parity) -> Reach {
   claim is_reach(available, result, parity)
 
   proof first_levels(available, parity)
-  proof max_labels_suffice(available)
+  proof max_labels_suffice(available, parity)
   var found = Reach { differences: with_no_labels(parity), most_labels: 0 }, level = labels.only(0)
   for count in 1..parity.max_labels() + 1 {
     // Each turn moves the search on by one level.
@@ -189,8 +190,18 @@ pub fn reach(available: LabelSet, parity: Parity) -> Reach {
     invariant is_level(available, found.most_labels, found.differences, parity)
     invariant 0 <= found.most_labels < count and needs_most_labels(available, found, parity)
 
+    spec before = level
     level = with_one_more(level, available, parity.at_level(count))
+    proof next_level(available, count - 1, before, level, parity.at_level(count))
+    proof level_without_sets(available, count, parity)
     if not parity.allows(count) { continue }
+
+    proof if level == found.differences {
+      search_is_over(available, count, level, parity.max_labels(), parity)
+    } else {
+      level_grew(available, count - 1, found.differences, level, parity)
+    }
+
     if level == found.differences { return found }
     found = Reach { differences: level, most_labels: count }
   }

@@ -236,12 +236,34 @@ pub fn Card.wear(self) -> Wear {
 
   claim terminates
 
-  @holes.wear(:either)
+  wear = @holes.wear(:either)
+  proof moods_are_differences(self, position_count)
+  proof moods_are_differences(self, wear.most_holes_next)
+  proof moods_are_differences(self, wear.most_holes_next - 1)
+  proof reach_describes_card(self)
+  wear
 }
 
 // The wear of a card with these holes, whose next set of holes has to have that parity.
 fn Holes.wear(self, parity: encoder.Parity) -> Wear {
+  claim result.punched == @count() and result.punched + result.unpunched == 63
+  claim result.refused_moods == range_list(0, 64).count(mood => not @reaches(mood, 63, parity))
+  claim (result.refused_moods == 0) == every mood in 0..64 { @reaches(mood, 63, parity) }
+  claim every mood in 0..64 {
+    @reaches(mood, 63, parity) == @reaches(mood, result.most_holes_next, parity)
+  }
+
+  claim if result.refused_moods == 64 {
+    result.most_holes_next == 0
+  } else {
+    any mood in 0..64 {
+      @reaches(mood, 63, parity) and not @reaches(mood, result.most_holes_next - 1, parity)
+    }
+  }
+
   reach = encoder.reach(@unpunched(), parity)
+  proof reach_counts_moods(self, reach, parity)
+  proof reach_finds_costliest_mood(self, reach, parity)
   Wear {
     punched: @count(),
     unpunched: position_count - @count(),

@@ -34,6 +34,12 @@ pub proof fn can_make_by(available: LabelSet, count: Int, subset: LabelSet, pari
   }
 }
 
+proof fn flip_changes_parity(count: Int, flipped: Int, parity: Parity) {
+  require 0 <= count <= 64, 0 <= flipped <= 64, flipped == count + 1 or flipped == count - 1
+
+  claim parity.allows(flipped) == parity.after(1).allows(count)
+}
+
 proof fn add_label(
   available: LabelSet,
   count: Int,
@@ -54,6 +60,9 @@ proof fn add_label(
   } by {
     labels.xor_all_is_exclusive_or(subset, label)
     labels.count_after_flip(subset, label)
+    flip_changes_parity(subset.count_ones(), (subset ^ labels.only(label)).count_ones(), parity)
+    prove ((subset ^ labels.only(label)) & ~available) == 0
+    prove labels.xor_all(subset ^ labels.only(label)) == difference
     prove makes(available, subset ^ labels.only(label), difference, parity)
   }
 }
@@ -159,22 +168,32 @@ proof fn next_level(
 proof fn first_levels(available: LabelSet, parity: Parity) {
   claim every difference in 0..64 { not can_make(available, -1, difference, parity) }
   claim is_level(available, 0, with_no_labels(parity), parity)
-  claim is_level(
-    available,
-    1,
-    with_no_labels(parity) | if parity.allows(1) { available } else { 0 },
-    parity,
-  )
+  claim is_level(available, 0, labels.only(0), parity.at_level(0))
+  claim is_level(available, 1, with_no_labels(parity.at_level(1)) | available, parity.at_level(1))
+  claim if parity is :even { adds_nothing(available, 1, parity) }
 
   empty_level(available, parity)
-  empty_level(available, parity.after(1))
-  next_level(
-    available,
-    0,
-    with_no_labels(parity.after(1)),
-    with_no_labels(parity) | if parity.allows(1) { available } else { 0 },
-    parity,
-  )
+  empty_level(available, parity.at_level(0))
+  level_without_sets(available, 1, parity)
+  singles = with_no_labels(parity.at_level(1)) | available
+  prove every difference in 0..64 {
+    labels.has(singles, difference)
+      == is_near(labels.only(0), available, difference, parity.at_level(1))
+  } by {
+    near_nothing(available, difference, parity.at_level(1))
+  }
+
+  next_level(available, 0, labels.only(0), singles, parity.at_level(1))
+}
+
+proof fn near_nothing(available: LabelSet, difference: Label, parity: Parity) {
+  claim is_near(labels.only(0), available, difference, parity)
+    == labels.has(with_no_labels(parity) | available, difference)
+
+  prove labels.has(labels.only(0), difference ^ difference)
+  prove every label in 0..64 {
+    labels.has(labels.only(0), label ^ difference) == (label == difference)
+  }
 }
 
 proof fn empty_level(available: LabelSet, parity: Parity) {
@@ -212,35 +231,109 @@ pub proof fn two_labels_suffice(available: LabelSet, difference: Label) {
   }
 }
 
-// Once a level adds nothing, no later one does.
-proof fn search_is_over(available: LabelSet, count: Int, level: LabelSet, later: Int) {
-  require 0 <= count <= later, is_level(available, count, level, :either)
-  require every difference in 0..64 {
-    labels.has(level, difference) == is_near(level, available, difference, :either)
-  }
+// Allowing one more label adds nothing if no set may have that many.
+proof fn level_without_sets(available: LabelSet, count: Int, parity: Parity) {
+  require 0 <= count <= 64
 
-  decreases later - count
+  claim if not parity.allows(count) { adds_nothing(available, count, parity) }
+}
 
-  claim is_level(available, later, level, :either)
-
-  if count < later {
-    next_level(available, count, level, level, :either)
-    search_is_over(available, count + 1, level, later)
+spec fn adds_nothing(available: LabelSet, count: Int, parity: Parity) -> Bool {
+  every difference in 0..64 {
+    can_make(available, count, difference, parity)
+      == can_make(available, count - 1, difference, parity)
   }
 }
 
-proof fn level_grew(available: LabelSet, count: Int, level: LabelSet, wider: LabelSet) {
-  require is_level(available, count, level, :either),
-    is_level(available, count + 1, wider, :either),
+proof fn next_adds_nothing(available: LabelSet, count: Int, parity: Parity) {
+  require count >= 0, adds_nothing(available, count, parity.after(1))
+
+  claim adds_nothing(available, count + 1, parity)
+
+  labels.xor_all_is_exclusive_or(0, 0)
+  can_make_by(available, count, 0, parity)
+  can_make_by(available, count + 1, 0, parity)
+  prove every difference in 0..64 {
+    can_make(available, count + 1, difference, parity)
+      == can_make(available, count, difference, parity)
+  } by {
+    if needs_labels(difference, parity) {
+      one_label_more(available, count, difference, parity)
+      one_label_more(available, count - 1, difference, parity)
+    }
+  }
+}
+
+// Once a level of the right parity adds nothing, no later one does.
+proof fn search_is_over(
+  available: LabelSet,
+  count: Int,
+  level: LabelSet,
+  later: Int,
+  parity: Parity,
+) {
+  require 0 <= count <= later <= parity.max_labels(), parity.allows(count)
+  require is_level(available, count, level, parity), adds_nothing(available, count, parity)
+  decreases later - count
+
+  claim is_level(available, later, level, parity)
+
+  if count < later {
+    next_adds_nothing(available, count, parity.after(1))
+    if parity is :either {
+      search_is_over(available, count + 1, level, later, parity)
+    } else {
+      level_without_sets(available, count + 1, parity)
+      next_adds_nothing(available, count + 1, parity)
+      if count + 1 < later { search_is_over(available, count + 2, level, later, parity) }
+    }
+  }
+}
+
+proof fn level_grew(
+  available: LabelSet,
+  count: Int,
+  level: LabelSet,
+  wider: LabelSet,
+  parity: Parity,
+) {
+  require is_level(available, count, level, parity),
+    is_level(available, count + 1, wider, parity),
     wider != level
 
   claim any difference in 0..64 {
-    labels.has(wider, difference) and not can_make(available, count, difference, :either)
+    labels.has(wider, difference) and not can_make(available, count, difference, parity)
   }
 }
 
-pub proof fn reach_is_last_level(available: LabelSet, found: Reach, later: Int) {
-  require is_reach(available, found, :either), later >= found.most_labels
+pub proof fn reach_is_last_level(available: LabelSet, found: Reach, later: Int, parity: Parity) {
+  require is_reach(available, found, parity), later >= found.most_labels
 
-  claim is_level(available, later, found.differences, :either)
+  claim is_level(available, later, found.differences, parity)
+}
+
+// If the empty set could finish what's been chosen, that would be smaller than the smallest set.
+proof fn steps_are_left(
+  available: LabelSet,
+  difference: Label,
+  count: Int,
+  chosen: LabelSet,
+  rest: Label,
+  level: Int,
+  parity: Parity,
+) {
+  require 0 <= level < count <= 64,
+    parity.allows(count),
+    not can_make(available, count - 1, difference, parity)
+  require (chosen & ~available) == 0,
+    (labels.xor_all(chosen) ^ rest) == difference,
+    chosen.count_ones() == count - level - 1
+
+  claim needs_labels(rest, parity.at_level(level + 1))
+
+  can_make_by(available, count - 1, chosen, parity)
+  if not needs_labels(rest, parity.at_level(level + 1)) {
+    prove parity.allows(count - level - 1)
+    prove labels.xor_all(chosen) == difference
+  }
 }

@@ -92,3 +92,42 @@ pub proof fn xor_each_keeps_count(set: LabelSet, label: Label) {
     count_after_flip(xor_each(set, label), member ^ label)
   }
 }
+
+proof fn member_cancels(total: Label, moved: Label, member: Label, label: Label) {
+  claim ((moved ^ (member ^ label)) == (total ^ member)) == (moved == (total ^ label))
+  claim ((moved ^ (member ^ label)) == ((total ^ member) ^ label)) == (moved == total)
+}
+
+// The label goes into the total once for each member.
+pub proof fn xor_all_after_xor_each(set: LabelSet, label: Label) {
+  decreases set.count_ones()
+
+  claim xor_all(xor_each(set, label))
+    == if set.count_ones() % 2 == 0 { xor_all(set) } else { xor_all(set) ^ label }
+
+  if lowest(set) is some(member) {
+    others = set ^ only(member)
+    count_after_flip(set, member)
+    xor_all_after_xor_each(others, label)
+    xor_each_after_flip(set, member, label)
+    xor_all_is_exclusive_or(set, member)
+    xor_all_is_exclusive_or(xor_each(set, label), member ^ label)
+    prove xor_all(xor_each(others, label)) == (xor_all(xor_each(set, label)) ^ (member ^ label))
+    prove (others.count_ones() % 2 == 0) == (set.count_ones() % 2 != 0)
+    member_cancels(xor_all(set), xor_all(xor_each(set, label)), member, label)
+  } else {
+    prove xor_each(set, label) == 0
+  }
+}
+
+pub proof fn xor_each_stays_within(inner: LabelSet, set: LabelSet, label: Label) {
+  require (inner & ~xor_each(set, label)) == 0
+
+  claim (xor_each(inner, label) & ~set) == 0
+
+  if lowest(xor_each(inner, label) & ~set) is some(member) {
+    prove has(xor_each(inner, label), member) and not has(set, member)
+    prove ((member ^ label) ^ label) == member
+    prove has(inner, member ^ label) and not has(xor_each(set, label), member ^ label)
+  }
+}

@@ -111,7 +111,7 @@ proof fn grow_span(
   }
 }
 
-proof fn max_labels_suffice(available: LabelSet) {
+proof fn six_labels_suffice(available: LabelSet) {
   claim every subset: LabelSet {
     if (subset & ~available) == 0 {
       can_make(available, labels.width, labels.xor_all(subset), :either)
