@@ -7,13 +7,61 @@ part of petcard
 pub type CheckedCard { pub readonly holes: Holes }
 
 // Returns a blank card.
-pub fn CheckedCard.new() -> CheckedCard { CheckedCard { holes: Holes { bits: 0 } } }
+pub fn CheckedCard.new() -> CheckedCard {
+  claim result.holes.bits == 0 and result.reads_as(0)
+
+  CheckedCard { holes: Holes { bits: 0 } }
+}
 
 // Returns the card that a visitor handed in, which may be damaged.
-pub fn CheckedCard.from_holes(holes: Holes) -> CheckedCard { CheckedCard { holes } }
+pub fn CheckedCard.from_holes(holes: Holes) -> CheckedCard {
+  claim result.holes == holes
+
+  CheckedCard { holes }
+}
 
 // A card is sound if it has an even number of holes, and damaged if not.
-pub fn CheckedCard.is_sound(self) -> Bool { @holes.count() % 2 == 0 }
+pub fn CheckedCard.is_sound(self) -> Bool {
+  claim result == (@holes.positions().size % 2 == 0)
+
+  @holes.count() % 2 == 0
+}
+
+// True if the card is sound, and the exclusive-or of its labels is `mood`.
+pub spec fn CheckedCard.reads_as(self, mood: Int) -> Bool {
+  @holes.bits.count_ones() % 2 == 0 and labels.xor_all(@holes.bits) == mood
+}
+
+// True if `holes` are all unpunched, and punching them would leave the card sound and reading as
+// `mood`.
+pub spec fn CheckedCard.would_give(self, holes: Holes, mood: Int) -> Bool {
+  (holes.bits & @holes.bits) == 0
+    and (@holes.bits | holes.bits).count_ones() % 2 == 0
+    and labels.xor_all(@holes.bits | holes.bits) == mood
+}
+
+// True if `holes` would give `mood`, no fewer would, and of as many, they have the lowest position,
+// then the next lowest, and so on.
+pub spec fn CheckedCard.is_best(self, holes: Holes, mood: Int) -> Bool {
+  opaque
+  @would_give(holes, mood) and every other: Holes {
+    if @would_give(other, mood) and other != holes {
+      holes.bits.count_ones() < other.bits.count_ones()
+        or (holes.bits.count_ones() == other.bits.count_ones()
+          and labels.comes_before(holes.bits, other.bits))
+    }
+  }
+}
+
+// True if some set of at most `limit` new holes would give `mood`.
+pub spec fn CheckedCard.can_give_within(self, mood: Int, limit: Int) -> Bool {
+  opaque
+  any holes: Holes {
+    @would_give(holes, mood) and holes.bits.count_ones() <= limit
+  }
+}
+
+pub spec fn CheckedCard.can_give(self, mood: Int) -> Bool { @can_give_within(mood, position_count) }
 
 // The card has an odd number of holes. The reader may be at fault, so read the card again before
 // repairing it.
@@ -24,6 +72,12 @@ Damaged is Shown {
 }
 
 pub fn CheckedCard.mood(self) -> Mood fails Damaged {
+  claim succeeds == @is_sound()
+  claim if succeeds {
+    result == labels.xor_of(@holes.positions()) and @reads_as(result)
+  }
+
+  proof labels.xor_members(@holes.bits)
   if not @is_sound() { fail Damaged {} }
   labels.xor_all(@holes.bits)
 }
@@ -31,6 +85,25 @@ pub fn CheckedCard.mood(self) -> Mood fails Damaged {
 // Changes the mood with as few new holes as leave the card sound, and returns those holes for the
 // booth to punch. It never punches a damaged card.
 pub fn CheckedCard.write(edit self, mood: Mood) -> Holes fails Damaged | Refused {
+  claim (fails Damaged(_)) == not (old self).is_sound()
+  claim if succeeds { @reads_as(mood) } else { identical(self, old self) }
+
+  // No hole is closed, and the booth is told of exactly the new ones.
+  claim (old @holes.bits & ~@holes.bits) == 0
+  claim if succeeds { result.bits == (@holes.bits & ~(old @holes.bits)) }
+
+  claim if succeeds { (old self).is_best(result, mood) }
+  claim if fails Refused(refusal) { refusal.mood == mood and not (old self).can_give(mood) }
+  claim if (old self).reads_as(mood) { succeeds and result.bits == 0 }
+
+  // A sound card that's less than half punched takes any mood cheaply. proved.stet adds these up to
+  // a card's life.
+  claim if (old self).is_sound() and old @holes.count() < 32 { succeeds and result.count() <= 2 }
+  claim if succeeds { @holes.count() == old @holes.count() + result.count() }
+
+  claim never allocates
+  claim terminates
+
   if not @is_sound() { fail Damaged {} }
   @repair(mood)
 }
@@ -38,6 +111,18 @@ pub fn CheckedCard.write(edit self, mood: Mood) -> Holes fails Damaged | Refused
 // Makes the card sound and read as `mood`, with as few new holes as possible, and returns those
 // holes for the booth to punch. On a sound card, that's just what `write` does.
 pub fn CheckedCard.repair(edit self, mood: Mood) -> Holes fails Refused {
+  claim if succeeds { @reads_as(mood) } else { identical(self, old self) }
+
+  // No hole is closed, and the booth is told of exactly the new ones.
+  claim (old @holes.bits & ~@holes.bits) == 0
+  claim if succeeds { result.bits == (@holes.bits & ~(old @holes.bits)) }
+
+  claim if succeeds { (old self).is_best(result, mood) }
+  claim if fails Refused(refusal) { refusal.mood == mood and not (old self).can_give(mood) }
+
+  claim never allocates
+  claim terminates
+
   new_holes = @holes_to_repair(mood)
   @holes.bits |= new_holes.bits
   new_holes
@@ -45,15 +130,31 @@ pub fn CheckedCard.repair(edit self, mood: Mood) -> Holes fails Refused {
 
 // Returns the holes that `write` would punch, or fails as it would.
 pub fn CheckedCard.holes_to_write(self, mood: Mood) -> Holes fails Damaged | Refused {
+  claim (fails Damaged(_)) == not @is_sound()
+  claim if succeeds { @is_best(result, mood) }
+  claim if fails Refused(refusal) { refusal.mood == mood and not @can_give(mood) }
+  claim terminates
+
   if not @is_sound() { fail Damaged {} }
   @holes_to_repair(mood)
 }
 
 // Returns the holes that `repair` would punch, or fails as it would.
 pub fn CheckedCard.holes_to_repair(self, mood: Mood) -> Holes fails Refused {
+  claim if succeeds { @would_give(result, mood) and @is_best(result, mood) }
+  claim if fails Refused(refusal) { refusal.mood == mood and not @can_give(mood) }
+  claim if @reads_as(mood) { succeeds and result.bits == 0 }
+  claim if @is_sound() and @holes.count() < 32 { succeeds and result.count() <= 2 }
+  claim never panics
+  claim terminates
+
   difference = labels.xor_all(@holes.bits) ^ mood
+  proof encoder.a_pair_suffices(@holes.unpunched(), difference)
+  prove @holes.unpunched().count_ones() == 63 - @holes.count()
+  proof checked_mood_is_difference(self, mood, position_count)
   bits = encoder.fewest_labels(@holes.unpunched(), difference, @parity_needed())
     else fail Refused { mood }
+  proof fewest_labels_are_best(self, mood, Holes { bits })
   Holes { bits }
 }
 

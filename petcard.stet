@@ -6,7 +6,7 @@ pub module
 
 must not panic
 
-part checked, proofs/wear
+part checked, proofs/checked, proofs/wear
 
 import ./encoder
 import ./labels

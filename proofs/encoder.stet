@@ -231,6 +231,22 @@ pub proof fn two_labels_suffice(available: LabelSet, difference: Label) {
   }
 }
 
+// An even set can't use the label 0 as half of a pair, so it takes 33 available labels.
+pub proof fn a_pair_suffices(available: LabelSet, difference: Label) {
+  claim if available.count_ones() >= 33 { can_make(available, 2, difference, :even) }
+
+  partners = labels.xor_each(available, difference)
+  labels.xor_each_keeps_count(available, difference)
+  labels.count_union(available, partners)
+  prove if available.count_ones() >= 33 { (available & partners) != 0 }
+  if labels.lowest(available & partners) is some(label) {
+    first_levels(available, :even)
+    prove labels.has(available, label) and labels.has(partners, label)
+    prove can_make(available, 1, label ^ difference, :odd)
+    add_label(available, 1, difference, label, :even)
+  }
+}
+
 // Allowing one more label adds nothing if no set may have that many.
 proof fn level_without_sets(available: LabelSet, count: Int, parity: Parity) {
   require 0 <= count <= 64
