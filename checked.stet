@@ -159,7 +159,33 @@ pub fn CheckedCard.holes_to_repair(self, mood: Mood) -> Holes fails Refused {
 }
 
 // Reports on the next write if the card is sound, and on the next repair if it's damaged.
-pub fn CheckedCard.wear(self) -> Wear { @holes.wear(@parity_needed()) }
+pub fn CheckedCard.wear(self) -> Wear {
+  claim result.punched == @holes.count() and result.punched + result.unpunched == 63
+  claim result.refused_moods == range_list(0, 64).count(mood => not @can_give(mood))
+  claim (result.refused_moods == 0) == every mood in 0..64 { @can_give(mood) }
+
+  // No mood takes more holes than it says, and some mood takes that many, unless all are refused.
+  claim every mood in 0..64 {
+    @can_give(mood) == @can_give_within(mood, result.most_holes_next)
+  }
+
+  claim if result.refused_moods == 64 {
+    result.most_holes_next == 0
+  } else {
+    any mood in 0..64 {
+      @can_give(mood) and not @can_give_within(mood, result.most_holes_next - 1)
+    }
+  }
+
+  claim terminates
+
+  wear = @holes.wear(@parity_needed())
+  proof checked_moods_are_differences(self, position_count)
+  proof checked_moods_are_differences(self, wear.most_holes_next)
+  proof checked_moods_are_differences(self, wear.most_holes_next - 1)
+  proof reach_describes_checked_card(self)
+  wear
+}
 
 // An even number of new holes keeps a card sound, and an odd number makes a damaged one sound.
 fn CheckedCard.parity_needed(self) -> encoder.Parity {

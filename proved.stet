@@ -2,7 +2,7 @@
 // its claims, so the package's users can't import this file.
 
 import ./labels
-import ./petcard { Card, Holes, Mood, Position, Refused }
+import ./petcard { Card, CheckedCard, Holes, Mood, Position, Refused }
 
 // A field needs 6 of the 63 positions to hold any of 64 moods.
 const fresh_field_visits = 10
@@ -57,4 +57,19 @@ pub fn punch_and_pass_on(seen: [Position], mood: Mood) -> Mood fails Refused {
   handed_on = Holes.at(seen + to_punch)
   proof labels.same_members(handed_on.bits, card.holes.bits)
   Card.from_holes(handed_on).mood()
+}
+
+// A booth can trust a checked card's wear report too. On a sound card, a repair is a write.
+pub fn repair_after_wear(edit card: CheckedCard, mood: Mood) -> Holes fails Refused {
+  spec wear = (old card).wear()
+
+  claim if wear.refused_moods == 0 { succeeds }
+  claim if succeeds { result.count() <= wear.most_holes_next }
+
+  spec before = card
+  prove before.can_give(mood) == before.can_give_within(mood, wear.most_holes_next)
+  new_holes = card.repair(mood)
+  prove before.would_give(new_holes, mood) and new_holes.bits.count_ones() <= 63
+  prove before.can_give(mood)
+  new_holes
 }

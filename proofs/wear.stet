@@ -133,3 +133,23 @@ proof fn reach_describes_card(card: Card) {
     mood => not card.holes.reaches(mood, 63, :either),
   )
 }
+
+proof fn checked_moods_are_differences(card: CheckedCard, limit: Int) {
+  claim every mood in 0..64 {
+    card.can_give_within(mood, limit) == card.holes.reaches(mood, limit, card.parity_needed())
+  } by {
+    checked_mood_is_difference(card, mood, limit)
+  }
+}
+
+proof fn reach_describes_checked_card(card: CheckedCard) {
+  claim range_list(0, 64).count(mood => not card.can_give(mood))
+    == range_list(0, 64).count(mood => not card.holes.reaches(mood, 63, card.parity_needed()))
+
+  checked_moods_are_differences(card, 63)
+  count_same(
+    range_list(0, 64),
+    mood => not card.can_give(mood),
+    mood => not card.holes.reaches(mood, 63, card.parity_needed()),
+  )
+}
