@@ -2,7 +2,7 @@
 // its claims, so the package's users can't import this file.
 
 import ./labels
-import ./petcard { Card, CheckedCard, Holes, Mood, Position, Refused }
+import ./petcard { Card, CheckedCard, Damaged, Holes, Mood, Position, Refused }
 
 // A field needs 6 of the 63 positions to hold any of 64 moods.
 const fresh_field_visits = 10
@@ -72,4 +72,38 @@ pub fn repair_after_wear(edit card: CheckedCard, mood: Mood) -> Holes fails Refu
   prove before.would_give(new_holes, mood) and new_holes.bits.count_ones() <= 63
   prove before.can_give(mood)
   new_holes
+}
+
+// A sound card gains or loses the hole at `fault`. Returns true if a booth then reports damage when
+// it reads, looks ahead or writes, and punches nothing.
+pub fn notices_one_fault(sound: CheckedCard, fault: Position, mood: Mood) -> Bool {
+  require sound.is_sound()
+
+  claim succeeds and result
+
+  proof labels.count_after_flip(sound.holes.bits, fault)
+  seen = Holes.from_bits(sound.holes.bits ^ (u64(1) << fault)) else return false
+  var card = CheckedCard.from_holes(seen), reports = 0
+  _ = card.mood() catch Damaged(_) { reports += 1 }
+  _ = card.holes_to_write(mood) catch Damaged(_) { reports += 1 }
+  _ = card.write(mood) catch Damaged(_) { reports += 1 }
+  reports == 3 and card.holes == seen
+}
+
+// Takes a blank checked card through `moods`, and returns how many visits it lasted, or none if it
+// was never refused.
+pub fn checked_visits_before_refusal(moods: [Mood]) -> Int? {
+  // The booths' own holes are never taken for damage.
+  claim succeeds
+  claim if succeeds and result is some(visits) { visits >= 16 and visits > fresh_field_visits }
+
+  var card = CheckedCard.new()
+  for visits, mood in moods {
+    invariant card.is_sound()
+    invariant if visits <= 15 { card.holes.count() <= 2 * visits }
+
+    _ = card.write(mood) catch Refused(_) { return visits }
+  }
+
+  none
 }
