@@ -107,3 +107,53 @@ pub fn checked_visits_before_refusal(moods: [Mood]) -> Int? {
 
   none
 }
+
+// A booth sees holes at `seen` on a checked card, writes or repairs it, and punches the positions
+// that it's given. Returns the mood that the next booth reads, or none if that one finds damage.
+pub fn punch_checked_and_pass_on(seen: [Position], mood: Mood, is_repair: Bool) -> Mood?
+    fails Damaged | Refused {
+  claim if succeeds { result == mood }
+  claim terminates
+
+  var card = CheckedCard.from_holes(Holes.at(seen))
+  new_holes = if is_repair { card.repair(mood) } else { card.write(mood) }
+  to_punch = new_holes.positions()
+
+  // The booth is never sent to a position that's punched already.
+  prove every position: Position { not (seen.has(position) and to_punch.has(position)) }
+
+  handed_on = Holes.at(seen + to_punch)
+  proof labels.same_members(handed_on.bits, card.holes.bits)
+  CheckedCard.from_holes(handed_on).mood() catch Damaged(_) { return none }
+}
+
+type Outcome = punches(Holes) | refused(Mood) | damaged
+
+fn outcome_of(call: fn() -> Holes fails Damaged | Refused) -> Outcome {
+  holes = call() catch failure {
+    return match failure {
+      Damaged(_) => :damaged
+      Refused(refusal) => :refused(refusal.mood)
+    }
+  }
+
+  :punches(holes)
+}
+
+// Returns true if a write and a repair each punch what looking ahead said, or fail as it said.
+pub fn looking_ahead_is_right(card: CheckedCard, mood: Mood) -> Bool {
+  claim result
+
+  var written = copy card, repaired = copy card
+  outcome_of(() => written.write(mood)) == outcome_of(() => card.holes_to_write(mood))
+    and outcome_of(() => repaired.repair(mood)) == outcome_of(() => card.holes_to_repair(mood))
+}
+
+// Returns true if a repair does just what a write does.
+pub fn repair_is_write(card: CheckedCard, mood: Mood) -> Bool {
+  claim result == card.is_sound()
+
+  var written = copy card, repaired = copy card
+  outcome_of(() => written.write(mood)) == outcome_of(() => repaired.repair(mood))
+    and written.holes == repaired.holes
+}
