@@ -8,6 +8,9 @@ whose labels make up the difference.
 Spending a fresh six-position field on every visit would fill the card in 10 visits. This way it
 lasts at least 17, and about 41 if the moods are random.
 
+That's the plain card, which believes whatever holes it has. A [checked card](#the-checked-card)
+notices a stray or missing hole. It lasts at least 16 visits, and about 27 if the moods are random.
+
 ## Using it
 Add this folder to your project with `stet add DIR fair/petcard`.
 
@@ -45,18 +48,64 @@ fn main() {
 Check a number from outside with `Mood.of(n)` or `Position.of(n)`, which return none if it's out of
 range. Passing one that's out of range panics.
 
+## The checked card
+A checked card has the same positions, labels and moods. It's *sound* if it has an even number of
+holes, and *damaged* if it has an odd number. Every write leaves it sound, so one fault shows.
+
+```stet
+import fair/petcard { CheckedCard, Damaged, Holes, Refused }
+
+fn main() {
+  var card = CheckedCard.new()
+  Console.print("punch {card.write(5).positions()}")  // punch [1, 4]
+
+  // A child pokes out position 9, and the next booth tries to write mood 12.
+  var handed_in = CheckedCard.from_holes(Holes.at([1, 4, 9]))
+  _ = handed_in.write(12) catch failure {
+    match failure {
+      Damaged(_) => Console.print("damaged: read it again")  // damaged: read it again
+      Refused(refusal) => Console.print("time for a new card: {refusal}")
+    }
+  }
+
+  // A second reading finds the same holes, so the booth asks the visitor, who says the mood was 5.
+  Console.print("punch {handed_in.repair(5).positions()}")  // punch [2, 3, 8]
+  Console.print("mood {handed_in.mood()}")                  // mood 5
+}
+```
+
+| Call | What it does |
+|-|-|
+| `CheckedCard.new()`, `CheckedCard.from_holes(holes)` | Makes a blank card, or one with those holes, which may be damaged. `card.holes` gives them back. |
+| `card.is_sound()` | Says whether it has an even number of holes. |
+| `card.mood()` | Reads the mood, or fails with `Damaged`. |
+| `card.write(mood)` | Changes a sound card's mood and returns the new holes, or fails with `Refused`. On a damaged card it always fails with `Damaged`. |
+| `card.repair(mood)` | Makes the card sound and read as that mood and returns the new holes, or fails with `Refused`. |
+| `card.holes_to_write(mood)`, `card.holes_to_repair(mood)` | Returns what that call would punch, or fails as it would, and changes nothing. |
+| `card.wear()` | Gives the same four numbers, for a sound card's next write or a damaged card's next repair. If every mood would be refused, `most_holes_next` is 0. |
+
+Its limits:
+- An even number of faults goes unnoticed. Holes 1 and 4 with strays at 9 and 10 are sound, and read
+  as 6 where the mood was 5.
+- A repair trusts the mood that it's given. The card can't tell which hole is wrong, or what the mood
+  was.
+- A plain booth's write may damage a checked card. The holes don't say which kind a card is, so all
+  of a fair's booths have to agree on that.
+
 ## The demo and the simulation
     stet build demo/main.stet -o tmp/demo && tmp/demo
     stet build simulation/main.stet -o tmp/simulation && tmp/simulation
 
 The demo follows one pet until its card is refused, and draws the card. The simulation makes a
 million visits with random moods, in about 0.05 seconds. They use 24,066 cards, where fresh fields
-would use 100,000.
+would use 100,000. It then runs the same moods on checked cards, and uses 37,308 of those. The whole
+run takes about 0.1 seconds.
 
 ## What's proved
-These hold for every card and every mood. The claims are in petcard.stet, those about several calls
-are in proved.stet, and the lemmas are in proofs/.
+These hold for every card and every mood. The claims are in petcard.stet and checked.stet, those
+about several calls are in proved.stet, and the lemmas are in proofs/.
 
+### Of a plain card
 Reading:
 - `Holes.at` holds exactly the positions that it's given. `positions()` lists exactly the holes in a
   set, once each and in ascending order, and `count()` is the length of that list.
@@ -88,21 +137,57 @@ Running:
   and `wear`.
 - `write` doesn't allocate.
 
+### Of a checked card
+Reading:
+- A card with an even number of holes reads as the exclusive-or of their labels. One with an odd
+  number reports damage.
+- If a sound card gains or loses any one hole, then reading it, writing it and looking ahead to a
+  write all report damage, and nothing is punched.
+
+Writing and repairing:
+- A write reports damage just when the card is damaged, whatever the mood.
+- After a write or a repair that succeeds, the card is sound and reads as that mood. If a booth
+  punches what `positions()` lists for it, the next booth reads that mood from the holes alone. No
+  listed position was a hole already.
+- Neither closes a hole, and each returns exactly the holes that it added.
+- Each punches the fewest remaining positions that leave the card sound and reading as the mood. Ties
+  go to the lowest position, then the next lowest, and so on.
+- Writing a sound card's current mood is never refused, and punches nothing.
+- Either is refused only if no set of the remaining positions, of any size, would do, and the refusal
+  names that mood. After a refusal or a report of damage, the card is unchanged.
+- On a sound card, a repair does just what a write does.
+- `holes_to_write` and `holes_to_repair` return what those calls would punch, or fail as they would.
+
+Wear:
+- A sound card with fewer than 32 holes takes any mood, with at most two more.
+- A blank card that only its own writes punch takes any 16 moods, so it outlasts a fresh-field card's
+  10. None of its writes ever reports damage.
+- All four numbers of `wear()` are exact, for a sound card's next write or a damaged card's next
+  repair.
+
+Running:
+- No call panics, given moods and positions that are in range.
+- A whole visit always ends, with a write or a repair. So do looking ahead and `wear`.
+- `write` and `repair` don't allocate.
+
 ## Where the proofs stop
 - A mood or a position from your program is checked at run time, unless your build proves it to be
   in range.
-- The proofs start from the holes that a booth reports. A stray, misread or missing hole changes the
-  mood, and nothing detects it. So have a booth read the card again after punching, and write the
-  mood again if it's wrong.
-- The shortest life that a blank card can have is between 17 and 21 visits. The 17 is proved, and
-  a test has moods that are refused after 21. The exact number isn't known.
-- Running out of memory isn't covered, and `positions()` builds a list. That `write` doesn't allocate
-  is checked for this project's builds, and not for JavaScript. To check it in yours, put
-  `claim never allocates` on the function that calls it.
+- The proofs start from the holes that a booth reports. On a plain card, a stray, misread or missing
+  hole changes the mood, and nothing detects it. So have a booth read the card again after punching,
+  and write the mood again if it's wrong. A checked card only notices an odd number of such faults.
+- The shortest life that a blank plain card can have is between 17 and 21 visits. The 17 is proved,
+  and a test has moods that are refused after 21. The exact number isn't known.
+- For an undamaged checked card it's exactly 16, since a test has moods that are refused after 16.
+  Faults and repairs use up positions too, so a card that has had them may last fewer.
+- Running out of memory isn't covered, and `positions()` builds a list. That `write` and `repair`
+  don't allocate is checked for this project's builds, and not for JavaScript. To check it in yours,
+  put `claim never allocates` on the function that calls them.
 
 ## What's only tested
-- The wording of a refusal.
+- The wording of a refusal, and of a report of damage.
+- The examples on this page, which test/readme.sh runs.
 - The demo and the simulation, and so the figures for random moods. The time is only measured.
 
-Writes and wear are also compared with a plain model (model.tests), which uses none of the package's
-code.
+Writes, repairs and wear are also compared with a slow model (model.tests), which uses none of the
+package's code.
