@@ -181,9 +181,6 @@ pub fn CheckedCard.wear(self) -> Wear {
 
   wear = @holes.wear(@parity_needed())
   proof checked_moods_are_differences(self, position_count)
-  proof checked_moods_are_differences(self, wear.most_holes_next)
-  proof checked_moods_are_differences(self, wear.most_holes_next - 1)
-  proof reach_describes_checked_card(self)
   wear
 }
 

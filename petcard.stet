@@ -238,7 +238,6 @@ pub fn Card.wear(self) -> Wear {
 
   wear = @holes.wear(:either)
   proof moods_are_differences(self, position_count)
-  proof moods_are_differences(self, wear.most_holes_next)
   proof moods_are_differences(self, wear.most_holes_next - 1)
   proof reach_describes_card(self)
   wear

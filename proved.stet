@@ -34,7 +34,6 @@ pub fn write_after_wear(edit card: Card, mood: Mood) -> Holes fails Refused {
   spec before = card
   prove before.can_give(mood) == before.can_give_within(mood, wear.most_holes_next)
   new_holes = card.write(mood)
-  prove before.would_give(new_holes, mood) and new_holes.bits.count_ones() <= 63
   prove before.can_give(mood)
   new_holes
 }
@@ -69,7 +68,6 @@ pub fn repair_after_wear(edit card: CheckedCard, mood: Mood) -> Holes fails Refu
   spec before = card
   prove before.can_give(mood) == before.can_give_within(mood, wear.most_holes_next)
   new_holes = card.repair(mood)
-  prove before.would_give(new_holes, mood) and new_holes.bits.count_ones() <= 63
   prove before.can_give(mood)
   new_holes
 }

@@ -12,7 +12,6 @@ proof fn sound_sets_have_parity(card: CheckedCard, mood: Mood, holes: Holes) {
 
   if (holes.bits & card.holes.bits) == 0 {
     labels.xor_all_of_union(card.holes.bits, holes.bits)
-    labels.count_union(card.holes.bits, holes.bits)
     prove (card.holes.bits | holes.bits).count_ones()
       == card.holes.bits.count_ones() + holes.bits.count_ones()
     prove ((card.holes.bits | holes.bits).count_ones() % 2 == 0)
@@ -32,7 +31,6 @@ proof fn checked_mood_is_difference(card: CheckedCard, mood: Mood, limit: Int) {
   } by {
     holes = Holes { bits: subset }
     sound_sets_have_parity(card, mood, holes)
-    prove card.would_give(holes, mood) and holes.bits.count_ones() <= limit
   }
 
   prove every holes: Holes {

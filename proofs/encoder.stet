@@ -63,7 +63,6 @@ proof fn add_label(
     flip_changes_parity(subset.count_ones(), (subset ^ labels.only(label)).count_ones(), parity)
     prove ((subset ^ labels.only(label)) & ~available) == 0
     prove labels.xor_all(subset ^ labels.only(label)) == difference
-    prove makes(available, subset ^ labels.only(label), difference, parity)
   }
 }
 
@@ -91,8 +90,6 @@ proof fn remove_label(
     labels.count_after_flip(subset, label)
     labels.xor_all_is_exclusive_or(subset, label)
     can_make_by(available, count, subset ^ labels.only(label), parity.after(1))
-    prove labels.has(available, label)
-      and can_make(available, count, label ^ difference, parity.after(1))
   }
 }
 
@@ -172,9 +169,7 @@ proof fn first_levels(available: LabelSet, parity: Parity) {
   claim is_level(available, 1, with_no_labels(parity.at_level(1)) | available, parity.at_level(1))
   claim if parity is :even { adds_nothing(available, 1, parity) }
 
-  empty_level(available, parity)
   empty_level(available, parity.at_level(0))
-  level_without_sets(available, 1, parity)
   singles = with_no_labels(parity.at_level(1)) | available
   prove every difference in 0..64 {
     labels.has(singles, difference)
@@ -190,7 +185,6 @@ proof fn near_nothing(available: LabelSet, difference: Label, parity: Parity) {
   claim is_near(labels.only(0), available, difference, parity)
     == labels.has(with_no_labels(parity) | available, difference)
 
-  prove labels.has(labels.only(0), difference ^ difference)
   prove every label in 0..64 {
     labels.has(labels.only(0), label ^ difference) == (label == difference)
   }
@@ -200,13 +194,8 @@ proof fn empty_level(available: LabelSet, parity: Parity) {
   claim is_level(available, 0, with_no_labels(parity), parity)
 
   labels.xor_all_is_exclusive_or(0, 0)
-  can_make_by(available, 0, 0, parity)
   prove every subset: LabelSet {
     if subset.count_ones() <= 0 { subset == 0 }
-  }
-
-  prove every difference in 0..64 {
-    can_make(available, 0, difference, parity) == not needs_labels(difference, parity)
   }
 }
 
@@ -237,12 +226,15 @@ pub proof fn a_pair_suffices(available: LabelSet, difference: Label) {
 
   partners = labels.xor_each(available, difference)
   labels.xor_each_keeps_count(available, difference)
-  labels.count_union(available, partners)
-  prove if available.count_ones() >= 33 { (available & partners) != 0 }
+
+  // Two sets of 33 labels out of 64 have to overlap.
+  prove if available.count_ones() >= 33 { (available & partners) != 0 } by {
+    labels.count_union(available, partners)
+  }
+
   if labels.lowest(available & partners) is some(label) {
     first_levels(available, :even)
     prove labels.has(available, label) and labels.has(partners, label)
-    prove can_make(available, 1, label ^ difference, :odd)
     add_label(available, 1, difference, label, :even)
   }
 }
@@ -267,14 +259,14 @@ proof fn next_adds_nothing(available: LabelSet, count: Int, parity: Parity) {
   claim adds_nothing(available, count + 1, parity)
 
   labels.xor_all_is_exclusive_or(0, 0)
-  can_make_by(available, count, 0, parity)
-  can_make_by(available, count + 1, 0, parity)
   prove every difference in 0..64 {
     can_make(available, count + 1, difference, parity)
       == can_make(available, count, difference, parity)
   } by {
     if needs_labels(difference, parity) {
       one_label_more(available, count, difference, parity)
+
+      // Each side is one label away from a level of the other parity, and those two are the same.
       one_label_more(available, count - 1, difference, parity)
     }
   }
@@ -346,10 +338,4 @@ proof fn steps_are_left(
     chosen.count_ones() == count - level - 1
 
   claim needs_labels(rest, parity.at_level(level + 1))
-
-  can_make_by(available, count - 1, chosen, parity)
-  if not needs_labels(rest, parity.at_level(level + 1)) {
-    prove parity.allows(count - level - 1)
-    prove labels.xor_all(chosen) == difference
-  }
 }

@@ -128,6 +128,5 @@ pub proof fn xor_each_stays_within(inner: LabelSet, set: LabelSet, label: Label)
   if lowest(xor_each(inner, label) & ~set) is some(member) {
     prove has(xor_each(inner, label), member) and not has(set, member)
     prove ((member ^ label) ^ label) == member
-    prove has(inner, member ^ label) and not has(xor_each(set, label), member ^ label)
   }
 }

@@ -26,8 +26,6 @@ proof fn parity_takes_one_more(available: LabelSet, subset: LabelSet, parity: Pa
       mended = if parity.allows(few.count_ones()) { few } else { few ^ labels.only(0) }
       move_back(available, subset, pivot, mended, parity)
     }
-  } else {
-    can_make_by(available, parity.max_labels(), subset, parity)
   }
 }
 
@@ -55,7 +53,6 @@ proof fn move_back(
   labels.xor_all_after_xor_each(subset, pivot)
   labels.xor_each_stays_within(few, subset, pivot)
   prove labels.xor_all(back) == labels.xor_all(subset)
-  can_make_by(available, parity.max_labels(), back, parity)
 }
 
 proof fn max_labels_suffice(available: LabelSet, parity: Parity) {

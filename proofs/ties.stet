@@ -178,7 +178,6 @@ proof fn lowest_step_leads(
   claim leads(available, difference, count, chosen ^ labels.only(label))
 
   next = chosen ^ labels.only(label)
-  prove labels.has(available, label) and labels.has(goals, label ^ rest)
   labels.xor_all_is_exclusive_or(chosen, label)
   labels.count_after_flip(chosen, label)
   add_labels(available, level, label ^ rest, next, parity.at_level(level))

@@ -73,10 +73,8 @@ proof fn reach_counts_moods(holes: Holes, reach: encoder.Reach, parity: encoder.
     has_bit(~accepted, mood) == not holes.reaches(mood, 63, parity)
   } by {
     reach_has_mood(holes, reach, mood, parity)
-    prove has_bit(~accepted, mood) == not labels.has(accepted, mood)
   }
 
-  prove (~accepted).count_ones() == 64 - accepted.count_ones()
   labels.count_members(~accepted)
   count_same(
     range_list(0, 64),
@@ -90,8 +88,6 @@ proof fn reach_finds_costliest_mood(holes: Holes, reach: encoder.Reach, parity: 
 
   claim every mood in 0..64 {
     holes.reaches(mood, 63, parity) == holes.reaches(mood, reach.most_labels, parity)
-  } by {
-    reach_has_mood(holes, reach, mood, parity)
   }
 
   claim reach.differences == 0 or any mood in 0..64 {
@@ -127,11 +123,6 @@ proof fn reach_describes_card(card: Card) {
 
   moods_are_differences(card, 63)
   prove card.would_give(Holes { bits: 0 }, card.mood())
-  count_same(
-    range_list(0, 64),
-    mood => not card.can_give(mood),
-    mood => not card.holes.reaches(mood, 63, :either),
-  )
 }
 
 proof fn checked_moods_are_differences(card: CheckedCard, limit: Int) {
@@ -140,16 +131,4 @@ proof fn checked_moods_are_differences(card: CheckedCard, limit: Int) {
   } by {
     checked_mood_is_difference(card, mood, limit)
   }
-}
-
-proof fn reach_describes_checked_card(card: CheckedCard) {
-  claim range_list(0, 64).count(mood => not card.can_give(mood))
-    == range_list(0, 64).count(mood => not card.holes.reaches(mood, 63, card.parity_needed()))
-
-  checked_moods_are_differences(card, 63)
-  count_same(
-    range_list(0, 64),
-    mood => not card.can_give(mood),
-    mood => not card.holes.reaches(mood, 63, card.parity_needed()),
-  )
 }
