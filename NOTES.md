@@ -1,7 +1,11 @@
 # Notes
 
 ## Open questions
-None.
+- Should a write or replace ever replace a *damaged* checked card? It was asked to hand out a fresh
+  card whenever the write doesn't go through, and a write to a damaged card never does. But rule 7
+  says that every booth reports damage, and rule 10 that the card is then as it was. The reader may
+  also be at fault, and then a fresh card would break rule 12. So for now it reports damage and
+  changes nothing, even if no repair could give the mood.
 
 ## Rules that must always hold
 For a plain card:
@@ -25,12 +29,20 @@ For a checked card, at booths that treat it as one:
     mood. After a refusal or a report of damage, my card is as it was.
 11. My undamaged card takes any 16 moods from blank, so it too outlasts a fresh-field card.
 
+For a write or replace, on either kind of card:
+
+12. I never get a fresh card while my own would take the mood. I keep mine, punched just as a write
+    would punch it, even where a fresh one would take fewer holes.
+13. A fresh card is of the same kind as my old one, and reads as the new mood from its holes alone,
+    with no more holes than that needs. None of my old card's holes carry over.
+
 ## Other rules
 - A blank card reads as mood 0, and every set of holes is a valid card. A plain card can't detect a
   stray hole: it changes the mood.
 - If several sets of holes are equally small, the one with the lowest position is punched, then the
   one with the next lowest, and so on. So every booth makes the same choice.
-- A refusal is for one mood. The same card may still take another.
+- A refusal is for one mood. The same card may still take another, but a write or replace hands out
+  a fresh card all the same.
 - A write to a damaged card reports damage whatever the mood, even one that a repair would refuse.
 - A damaged card has no mood to repeat, so a repair of one always punches at least one hole.
 - If a damaged card can't be repaired to any mood, its wear gives 0 as the most holes next.
