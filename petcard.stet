@@ -166,6 +166,21 @@ pub fn Card.write(edit self, mood: Mood) -> Holes fails Refused {
   new_holes
 }
 
+// Which card the visitor leaves with, and the holes for the booth to punch in it. After `replaced`,
+// they go in a blank card, and the booth has to hand that out even if there are none.
+pub type Written = kept(Holes) | replaced(Holes)
+
+// Writes the mood, on a blank card if this one refuses it. Either way, `self` is then the card that
+// the visitor leaves with.
+pub fn Card.write_or_replace(edit self, mood: Mood) -> Written {
+  new_holes = @write(mood) catch Refused(_) {
+    self = Card.new()
+    return :replaced(@write(mood) catch Refused(_) { panic("a blank card takes any mood") })
+  }
+
+  :kept(new_holes)
+}
+
 // Returns the holes that `write` would punch, or none if it would refuse.
 pub fn Card.holes_needed(self, mood: Mood) -> Holes? {
   claim if result is some(holes) {

@@ -185,3 +185,64 @@ test "a card with 31 holes takes any mood with two more, but one with 32 may ref
   expect card_with_only(all_positions[..32]).wear().refused_moods == 0
   expect card_with_only(all_positions[..31]).wear().refused_moods == 32
 }
+
+test "a write or replace keeps a card that takes the mood" {
+  var card = Card.new()
+  expect card.write_or_replace(5) == :kept(Holes.at([5]))
+  expect card.write_or_replace(5) == :kept(Holes.at([]))
+  expect card.write_or_replace(0) == :kept(Holes.at([1, 4]))
+}
+
+test "a full card is kept for its own mood, and replaced for another" {
+  var card = card_with_only([])
+  expect card.write_or_replace(0) == :kept(Holes.at([])) and card == card_with_only([])
+  expect card.write_or_replace(9) == :replaced(Holes.at([9]))
+  expect card.holes.positions() == [9] and card.mood() == 9
+  expect card.wear() == Wear { punched: 1, unpunched: 62, refused_moods: 0, most_holes_next: 2 }
+  expect card.write_or_replace(0) == :kept(Holes.at([1, 8]))
+}
+
+test "a card with one position left is kept just for the mood that it gives" {
+  var card = card_with_only([5]), other = card_with_only([5])
+  expect card.write_or_replace(0) == :kept(Holes.at([5]))
+  expect other.write_or_replace(7) == :replaced(Holes.at([7]))
+}
+
+test "a card is kept for six holes, where a fresh one would take none" {
+  var card = card_with_only([1, 2, 4, 8, 16, 32])
+  expect card.write_or_replace(0) == :kept(Holes.at([1, 2, 4, 8, 16, 32]))
+}
+
+// The labels 1 to 63 cancel out, so punching all that's left always gives mood 0.
+test "a plain card is never replaced for mood 0" (some_positions: List<Position>) {
+  for start in [Card.from_holes(Holes.at(some_positions)), card_with_only(some_positions)] {
+    var card = copy start
+    expect card.write_or_replace(0) is :kept(_)
+  }
+}
+
+// Returns the holes that a write should punch, or none if it should be refused.
+fn model_write(punched: [Position], mood: Mood) -> Holes? {
+  unpunched = all_positions.filter(position => not punched.has(position))
+  difference = model.xor_of(punched) ^ mood
+  fewest = try model.fewest_counts(unpunched)[difference]
+  subset = model.first_subset(unpunched, fewest, difference) else panic("the model counted one")
+  Holes.at(subset.map(label => Position(label)))
+}
+
+test "a write or replace follows the model, through several cards" {
+  var rng = random.new(each(0..100)), card = Card.new(), replacements = 0
+  for _ in 0..200 {
+    mood = rng.below(64)
+    before = card.holes.positions()
+    written = card.write_or_replace(mood)
+    if model_write(before, mood) is some(added) {
+      expect written == :kept(added) and card.holes == Holes.at(before + added.positions())
+    } else {
+      expect written == :replaced(card.holes) and card.holes == model_write([], mood)
+      replacements += 1
+    }
+  }
+
+  expect replacements >= 2
+}
