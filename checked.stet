@@ -108,6 +108,17 @@ pub fn CheckedCard.write(edit self, mood: Mood) -> Holes fails Damaged | Refused
   @repair(mood)
 }
 
+// Writes the mood, on a blank card if this one refuses it. Either way, `self` is then the card that
+// the visitor leaves with. A damaged card isn't replaced, since the reader may be at fault.
+pub fn CheckedCard.write_or_replace(edit self, mood: Mood) -> Written fails Damaged {
+  new_holes = @write(mood) catch Refused(_) {
+    self = CheckedCard.new()
+    return :replaced(@write(mood) catch _ { panic("a blank card takes any mood") })
+  }
+
+  :kept(new_holes)
+}
+
 // Makes the card sound and read as `mood`, with as few new holes as possible, and returns those
 // holes for the booth to punch. On a sound card, that's just what `write` does.
 pub fn CheckedCard.repair(edit self, mood: Mood) -> Holes fails Refused {

@@ -108,6 +108,35 @@ test "a full card can't be repaired" {
   expect card == card_with_only([])
 }
 
+test "a fresh card for mood 0 is blank, and still counts as replaced" {
+  var card = card_with_only([5])
+  expect card.write_or_replace(5) == :kept(Holes.at([])) and card == card_with_only([5])
+  expect card.write_or_replace(0) == :replaced(Holes.at([]))
+  expect card == CheckedCard.new() and card.mood() == 0 and wear_numbers(card) == (0, 63, 0, 2)
+}
+
+test "a write refuses a card that a write or replace replaces" {
+  var card = card_with_only([5])
+  expect card.write(63) fails Refused { mood: 63 }
+  expect card == card_with_only([5])
+  expect card.write_or_replace(63) == :replaced(Holes.at([1, 62]))
+  expect card == card_with([1, 62]) and card.is_sound() and card.mood() == 63
+}
+
+test "a checked card is kept for six holes, where a fresh one would take two" {
+  var card = card_with_only([1, 2, 4, 8, 16, 32, 63])
+  expect card.write_or_replace(4) == :kept(Holes.at([1, 2, 8, 16, 32, 63]))
+  expect card.write_or_replace(5) == :replaced(Holes.at([1, 4]))
+  expect card.write_or_replace(0) == :kept(Holes.at([2, 7]))
+}
+
+test "a damaged card is never replaced, even if it can't be repaired" {
+  damaged = each(card_with([1, 4, 9]), card_with_only([1, 2]), card_with_only([]))
+  var card = copy damaged
+  expect card.write_or_replace(each(0..64)) fails Damaged {}
+  expect card == damaged
+}
+
 type Outcome = punches(List<Int>) | refused(Int) | damaged
 
 fn outcome_of(call: fn() -> Holes fails Damaged | Refused) -> Outcome {
@@ -129,7 +158,7 @@ fn model_repair(punched: [Int], mood: Int) -> Outcome {
   :punches(model.first_subset(unpunched, fewest, difference) else panic("the model counted one"))
 }
 
-type Step = write(Mood) | repair(Mood) | flip(Position)
+type Step = write(Mood) | repair(Mood) | write_or_replace(Mood) | flip(Position)
 
 fn expect_step_follows_model(edit card: CheckedCard, step: Step) {
   before = card.holes.positions()
@@ -146,9 +175,32 @@ fn expect_step_follows_model(edit card: CheckedCard, step: Step) {
       expect outcome_of(() => card.repair(mood)) == expected
       expect_card_after(card, before, mood, expected)
     }
+    :write_or_replace(mood) => expect_write_or_replace_follows_model(edit card, mood)
     :flip(fault) => {
       card =
         card_with(all_positions.filter(position => before.has(position) != (position == fault)))
+    }
+  }
+}
+
+fn expect_write_or_replace_follows_model(edit card: CheckedCard, mood: Mood) {
+  before = card.holes.positions()
+  if before.size % 2 != 0 {
+    expect card.write_or_replace(mood) fails Damaged {}
+    expect_card_after(card, before, mood, :damaged)
+    return
+  }
+
+  on_own_card = model_repair(before, mood)
+  match card.write_or_replace(mood) {
+    :kept(holes) => {
+      expect outcome_of(() => holes) == on_own_card
+      expect_card_after(card, before, mood, on_own_card)
+    }
+    :replaced(holes) => {
+      on_blank_card = model_repair([], mood)
+      expect on_own_card == :refused(mood) and outcome_of(() => holes) == on_blank_card
+      expect_card_after(card, [], mood, on_blank_card)
     }
   }
 }
@@ -171,6 +223,17 @@ test "writes and repairs follow the model, from a blank card until long after it
       else => :write(rng.below(64))
     })
   }
+}
+
+test "a write or replace follows the model, through several checked cards" {
+  var rng = random.new(each(0..100)), card = CheckedCard.new(), replacements = 0
+  for _ in 0..200 {
+    punched = card.holes.count()
+    expect_write_or_replace_follows_model(edit card, rng.below(64))
+    if card.holes.count() < punched { replacements += 1 }
+  }
+
+  expect replacements >= 2
 }
 
 test "a checked card that someone else punched follows the model" (
