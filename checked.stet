@@ -111,6 +111,32 @@ pub fn CheckedCard.write(edit self, mood: Mood) -> Holes fails Damaged | Refused
 // Writes the mood, on a blank card if this one refuses it. Either way, `self` is then the card that
 // the visitor leaves with. A damaged card isn't replaced, since the reader may be at fault.
 pub fn CheckedCard.write_or_replace(edit self, mood: Mood) -> Written fails Damaged {
+  claim fails == not (old self).is_sound()
+  claim if succeeds { @reads_as(mood) } else { identical(self, old self) }
+
+  // A card that's kept is punched as `write` would punch it, and a fresh one as a blank card is.
+  claim if succeeds {
+    match result {
+      :kept(holes) => {
+        (old self).is_best(holes, mood) and @holes.bits == (old @holes.bits | holes.bits)
+      }
+      :replaced(holes) => CheckedCard.new().is_best(holes, mood) and @holes == holes
+    }
+  }
+
+  // A visitor only gives up a card if there's no way to that mood.
+  claim if succeeds { (result is :replaced(_)) == not (old self).can_give(mood) }
+
+  // No sound card at all reads as that mood with fewer holes than a fresh one has.
+  claim if succeeds and result is :replaced(_) {
+    every other: Holes {
+      if CheckedCard.from_holes(other).reads_as(mood) { @holes.count() <= other.count() }
+    }
+  }
+
+  claim never allocates
+  claim terminates
+
   new_holes = @write(mood) catch Refused(_) {
     self = CheckedCard.new()
     return :replaced(@write(mood) catch _ { panic("a blank card takes any mood") })

@@ -173,6 +173,29 @@ pub type Written = kept(Holes) | replaced(Holes)
 // Writes the mood, on a blank card if this one refuses it. Either way, `self` is then the card that
 // the visitor leaves with.
 pub fn Card.write_or_replace(edit self, mood: Mood) -> Written {
+  claim succeeds and @mood() == mood
+
+  // A card that's kept is punched as `write` would punch it, and a fresh one as a blank card is.
+  claim match result {
+    :kept(holes) => {
+      (old self).holes_needed(mood) == holes and @holes.bits == (old @holes.bits | holes.bits)
+    }
+    :replaced(holes) => Card.new().holes_needed(mood) == holes and @holes == holes
+  }
+
+  // A visitor only gives up a card if there's no way to that mood.
+  claim (result is :replaced(_)) == not (old self).can_give(mood)
+
+  // No card at all reads as that mood with fewer holes than a fresh one has.
+  claim if result is :replaced(_) {
+    every other: Holes {
+      if Card.from_holes(other).mood() == mood { @holes.count() <= other.count() }
+    }
+  }
+
+  claim never allocates
+  claim terminates
+
   new_holes = @write(mood) catch Refused(_) {
     self = Card.new()
     return :replaced(@write(mood) catch Refused(_) { panic("a blank card takes any mood") })

@@ -2,7 +2,7 @@
 // its claims, so the package's users can't import this file.
 
 import ./labels
-import ./petcard { Card, CheckedCard, Damaged, Holes, Mood, Position, Refused }
+import ./petcard { Card, CheckedCard, Damaged, Holes, Mood, Position, Refused, Written }
 
 // A field needs 6 of the 63 positions to hold any of 64 moods.
 const fresh_field_visits = 10
@@ -73,7 +73,7 @@ pub fn repair_after_wear(edit card: CheckedCard, mood: Mood) -> Holes fails Refu
 }
 
 // A sound card gains or loses the hole at `fault`. Returns true if a booth then reports damage when
-// it reads, looks ahead or writes, and punches nothing.
+// it reads, looks ahead or writes in either way, and neither punches nor replaces the card.
 pub fn notices_one_fault(sound: CheckedCard, fault: Position, mood: Mood) -> Bool {
   require sound.is_sound()
 
@@ -85,7 +85,8 @@ pub fn notices_one_fault(sound: CheckedCard, fault: Position, mood: Mood) -> Boo
   _ = card.mood() catch Damaged(_) { reports += 1 }
   _ = card.holes_to_write(mood) catch Damaged(_) { reports += 1 }
   _ = card.write(mood) catch Damaged(_) { reports += 1 }
-  reports == 3 and card.holes == seen
+  _ = card.write_or_replace(mood) catch Damaged(_) { reports += 1 }
+  reports == 4 and card.holes == seen
 }
 
 // Takes a blank checked card through `moods`, and returns how many visits it lasted, or none if it
@@ -154,4 +155,64 @@ pub fn repair_is_write(card: CheckedCard, mood: Mood) -> Bool {
   var written = copy card, repaired = copy card
   outcome_of(() => written.write(mood)) == outcome_of(() => repaired.repair(mood))
     and written.holes == repaired.holes
+}
+
+// Returns true if a write or replace keeps the card just when a write goes through, and then
+// punches the same holes. Otherwise it has to do what a write does to a blank card.
+pub fn keeps_when_written(card: Card, mood: Mood) -> Bool {
+  claim succeeds and result
+
+  var tried = copy card, own = copy card, blank = Card.new()
+  written = tried.write_or_replace(mood)
+  new_holes = own.write(mood) catch Refused(_) {
+    return written == :replaced(blank.write(mood)) and tried.holes == blank.holes
+  }
+
+  written == :kept(new_holes) and tried.holes == own.holes
+}
+
+// The same, of a checked card that's sound.
+pub fn keeps_checked_when_written(card: CheckedCard, mood: Mood) -> Bool {
+  require card.is_sound()
+
+  claim succeeds and result
+
+  var tried = copy card, own = copy card, blank = CheckedCard.new()
+  written = tried.write_or_replace(mood)
+  new_holes = own.write(mood) catch Refused(_) {
+    return written == :replaced(blank.write(mood)) and tried.holes == blank.holes
+  }
+
+  written == :kept(new_holes) and tried.holes == own.holes
+}
+
+// A booth saw holes at `seen`, and punches the positions that it's given, in that card or a blank
+// one as it's told. Returns the holes that the visitor leaves with.
+fn holes_handed_on(seen: [Position], written: Written) -> Holes {
+  match written {
+    :kept(new_holes) => Holes.at(seen + new_holes.positions())
+    :replaced(new_holes) => Holes.at(new_holes.positions())
+  }
+}
+
+// Returns the mood that the next booth reads from the holes alone, after a write or replace.
+pub fn punch_or_replace_and_pass_on(seen: [Position], mood: Mood) -> Mood {
+  claim result == mood
+  claim terminates
+
+  var card = Card.from_holes(Holes.at(seen))
+  handed_on = holes_handed_on(seen, card.write_or_replace(mood))
+  proof labels.same_members(handed_on.bits, card.holes.bits)
+  Card.from_holes(handed_on).mood()
+}
+
+// The same, of a checked card. Returns none if the next booth finds damage.
+pub fn punch_or_replace_checked_and_pass_on(seen: [Position], mood: Mood) -> Mood? fails Damaged {
+  claim if succeeds { result == mood }
+  claim terminates
+
+  var card = CheckedCard.from_holes(Holes.at(seen))
+  handed_on = holes_handed_on(seen, card.write_or_replace(mood))
+  proof labels.same_members(handed_on.bits, card.holes.bits)
+  CheckedCard.from_holes(handed_on).mood() catch Damaged(_) { return none }
 }
