@@ -41,6 +41,7 @@ fn main() {
 | `Card.new()`, `Card.from_holes(holes)` | Makes a blank card, or one with those holes. `card.holes` gives them back. |
 | `card.mood()` | Reads the mood. |
 | `card.write(mood)` | Changes the mood and returns the new holes, or fails with `Refused`. |
+| `card.write_or_replace(mood)` | Writes the mood, on [a fresh card](#handing-out-a-fresh-card) if this one would refuse it. |
 | `card.holes_needed(mood)` | Returns what `write` would punch, or none if it would refuse. |
 | `card.wear()` | Gives the `punched` and `unpunched` counts, how many moods the next write would refuse (`refused_moods`), and the most holes that it could punch (`most_holes_next`). |
 | `Holes.at(positions)`, `Holes.from_bits(bits)` | Makes a set of holes, which has `positions()`, `has(position)`, `count()` and `bits`. Bit n of that u64 is position n. |
@@ -80,6 +81,7 @@ fn main() {
 | `card.is_sound()` | Says whether it has an even number of holes. |
 | `card.mood()` | Reads the mood, or fails with `Damaged`. |
 | `card.write(mood)` | Changes a sound card's mood and returns the new holes, or fails with `Refused`. On a damaged card it always fails with `Damaged`. |
+| `card.write_or_replace(mood)` | Writes the mood, on [a fresh card](#handing-out-a-fresh-card) if this one would refuse it. On a damaged card it always fails with `Damaged`. |
 | `card.repair(mood)` | Makes the card sound and read as that mood and returns the new holes, or fails with `Refused`. |
 | `card.holes_to_write(mood)`, `card.holes_to_repair(mood)` | Returns what that call would punch, or fails as it would, and changes nothing. |
 | `card.wear()` | Gives the same four numbers, for a sound card's next write or a damaged card's next repair. If every mood would be refused, `most_holes_next` is 0. |
@@ -91,6 +93,38 @@ Its limits:
   was.
 - A plain booth's write may damage a checked card. The holes don't say which kind a card is, so all
   of a fair's booths have to agree on that.
+
+## Handing out a fresh card
+Both kinds of card have `write_or_replace`. If the card takes the mood, it's punched just as `write`
+would punch it, even where a fresh one would take fewer holes. If `write` would refuse, the mood is
+written on a blank card of the same kind. Either way, `card` is then the one that the visitor leaves
+with.
+
+```stet
+import fair/petcard { Card, Holes, Written }
+
+fn instruction(written: Written) -> Text {
+  match written {
+    :kept(holes) => "punch {holes.positions()}"
+    :replaced(holes) => "take a blank card, and punch {holes.positions()}"
+  }
+}
+
+fn main() {
+  // All 63 positions are punched, so this card can only stay at mood 0.
+  var card = Card.from_holes(Holes.at(List.filled_by(63, n => n + 1)))
+  Console.print(instruction(card.write_or_replace(0)))  // punch []
+  Console.print(instruction(card.write_or_replace(9)))  // take a blank card, and punch [9]
+  Console.print("mood {card.mood()}")                   // mood 9
+  Console.print(instruction(card.write_or_replace(0)))  // punch [1, 8]
+}
+```
+
+- After `:replaced`, hand out the blank card even if there's nothing to punch, as for mood 0 on a
+  checked card.
+- A damaged checked card isn't replaced. The call fails with `Damaged` and changes nothing, so read
+  the card again, and repair it if the damage is real. If the repair is refused, write the mood on
+  `CheckedCard.new()`.
 
 ## The demo and the simulation
     stet build demo/main.stet -o tmp/demo && tmp/demo
@@ -141,8 +175,8 @@ Running:
 Reading:
 - A card with an even number of holes reads as the exclusive-or of their labels. One with an odd
   number reports damage.
-- If a sound card gains or loses any one hole, then reading it, writing it and looking ahead to a
-  write all report damage, and nothing is punched.
+- If a sound card gains or loses any one hole, then reading it, writing it, looking ahead to a write
+  and `write_or_replace` all report damage, and nothing is punched.
 
 Writing and repairing:
 - A write reports damage just when the card is damaged, whatever the mood.
@@ -170,6 +204,18 @@ Running:
 - A whole visit always ends, with a write or a repair. So do looking ahead and `wear`.
 - `write` and `repair` don't allocate.
 
+### Of a write or replace, on either kind
+- It always succeeds on a plain card or a sound checked one. On a damaged one it reports damage, and
+  the card is unchanged.
+- The card is kept just when `write` would go through, and then gets the same holes.
+- It's replaced only if no set of the remaining positions, of any size, would do.
+- A fresh card has just the holes that `write` gives a blank card of that kind, and the call returns
+  those. No card of that kind reads as the mood with fewer.
+- If a booth punches the listed positions, in the old card or a blank one as it's told, the next
+  booth reads that mood from the holes alone.
+- It always ends, doesn't allocate, and doesn't panic, given a mood that's in range. Its `panic`, for
+  a blank card that refuses a mood, is proved to be unreachable.
+
 ## Where the proofs stop
 - A mood or a position from your program is checked at run time, unless your build proves it to be
   in range.
@@ -180,14 +226,14 @@ Running:
   and a test has moods that are refused after 21. The exact number isn't known.
 - For an undamaged checked card it's exactly 16, since a test has moods that are refused after 16.
   Faults and repairs use up positions too, so a card that has had them may last fewer.
-- Running out of memory isn't covered, and `positions()` builds a list. That `write` and `repair`
-  don't allocate is checked for this project's builds, and not for JavaScript. To check it in yours,
-  put `claim never allocates` on the function that calls them.
+- Running out of memory isn't covered, and `positions()` builds a list. That `write`, `repair` and
+  `write_or_replace` don't allocate is checked for this project's builds, and not for JavaScript. To
+  check it in yours, put `claim never allocates` on the function that calls them.
 
 ## What's only tested
 - The wording of a refusal, and of a report of damage.
 - The examples on this page, which test/readme.sh runs.
 - The demo and the simulation, and so the figures for random moods. The time is only measured.
 
-Writes, repairs and wear are also compared with a slow model (model.tests), which uses none of the
-package's code.
+Writes, replacements, repairs and wear are also compared with a slow model (model.tests), which uses
+none of the package's code.
