@@ -208,6 +208,7 @@ pub fn punch_or_replace_and_pass_on(seen: [Position], mood: Mood) -> Mood {
 
 // The same, of a checked card. Returns none if the next booth finds damage.
 pub fn punch_or_replace_checked_and_pass_on(seen: [Position], mood: Mood) -> Mood? fails Damaged {
+  claim succeeds == CheckedCard.from_holes(Holes.at(seen)).is_sound()
   claim if succeeds { result == mood }
   claim terminates
 
