@@ -159,24 +159,17 @@ Writing:
 - `holes_needed` returns what `write` would punch, and none just when it would refuse.
 
 Wear:
-- A card with fewer than 32 holes takes any mood, with at most two more.
+- A card with fewer than 32 holes takes any mood, with at most two new holes.
 - A blank card takes any 17 moods, so it outlasts a fresh-field card's 10.
 - All four numbers of `wear()` are exact. So if `refused_moods` is 0, the next write succeeds, and
   that write never punches more than `most_holes_next`.
-
-Running:
-- No call panics, given moods and positions that are in range. The encoder has one `panic` in its
-  text, which is proved to be unreachable.
-- A whole visit always ends, from `Holes.at` to the list of positions to punch. So do `holes_needed`
-  and `wear`.
-- `write` doesn't allocate.
 
 ### Of a checked card
 Reading:
 - A card with an even number of holes reads as the exclusive-or of their labels. One with an odd
   number reports damage.
-- If a sound card gains or loses any one hole, then reading it, writing it, looking ahead to a write
-  and `write_or_replace` all report damage, and nothing is punched.
+- If a sound card gains or loses any one hole, then `mood`, `write`, `holes_to_write` and
+  `write_or_replace` all report damage, and nothing is punched.
 
 Writing and repairing:
 - A write reports damage just when the card is damaged, whatever the mood.
@@ -193,35 +186,37 @@ Writing and repairing:
 - `holes_to_write` and `holes_to_repair` return what those calls would punch, or fail as they would.
 
 Wear:
-- A sound card with fewer than 32 holes takes any mood, with at most two more.
-- A blank card that only its own writes punch takes any 16 moods, so it outlasts a fresh-field card's
-  10. None of its writes ever reports damage.
+- A sound card with fewer than 32 holes takes any mood, with at most two new holes.
+- A blank card takes any 16 moods, so it outlasts a fresh-field card's 10. The holes that its writes
+  punch are never taken for damage.
 - All four numbers of `wear()` are exact, for a sound card's next write or a damaged card's next
   repair.
 
-Running:
-- No call panics, given moods and positions that are in range.
-- A whole visit always ends, with a write or a repair. So do looking ahead and `wear`.
-- `write` and `repair` don't allocate.
-
 ### Of a write or replace, on either kind
-- It always succeeds on a plain card or a sound checked one. On a damaged one it reports damage, and
-  the card is unchanged.
+- It always succeeds on a plain card or a sound checked one. On a damaged checked card it reports
+  damage, and the card is unchanged.
 - The card is kept just when `write` would go through, and then gets the same holes.
-- It's replaced only if no set of the remaining positions, of any size, would do.
+- It's replaced only if no set of the remaining positions, of any size, gives the mood (and leaves a
+  checked card sound).
 - A fresh card has just the holes that `write` gives a blank card of that kind, and the call returns
   those. No card of that kind reads as the mood with fewer.
 - If a booth punches the listed positions, in the old card or a blank one as it's told, the next
   booth reads that mood from the holes alone.
-- It always ends, doesn't allocate, and doesn't panic, given a mood that's in range. Its `panic`, for
-  a blank card that refuses a mood, is proved to be unreachable.
+
+### Of running, on either kind
+- No call panics, given moods and positions that are in range.
+- A booth never hangs while it reads a card, writes, repairs or replaces it, lists the positions to
+  punch, or asks for its wear or for the holes that a mood needs.
+- `write`, `repair` and `write_or_replace` don't allocate.
 
 ## Where the proofs stop
 - A mood or a position from your program is checked at run time, unless your build proves it to be
   in range.
 - The proofs start from the holes that a booth reports. On a plain card, a stray, misread or missing
   hole changes the mood, and nothing detects it. So have a booth read the card again after punching,
-  and write the mood again if it's wrong. A checked card only notices an odd number of such faults.
+  and write the mood again if it's wrong. A checked card only notices an odd number of such faults,
+  and a hole that's punched in the wrong place counts as two. A misread that goes unnoticed can also
+  get a card refused or replaced when it would have taken the mood.
 - The shortest life that a blank plain card can have is between 17 and 21 visits. The 17 is proved,
   and a test has moods that are refused after 21. The exact number isn't known.
 - For an undamaged checked card it's exactly 16, since a test has moods that are refused after 16.
