@@ -40,3 +40,42 @@ a visitor. The worst is first.
    to 6, punches 10 and then reads as 6.
 6. **A plain booth can damage a checked card.** On holes 1 and 4, a plain write of 12 punches just 9,
    and checked booths then report damage.
+
+## 2027-01-06, second review, of ab677e2
+No bug was found.
+
+### What was tried
+The first review tried single calls, so this one tried whole histories and other builds.
+- 180,384 steps on both kinds of card, from a separate program, against another new model in Python.
+  Every answer, card and wear report matched. In 100,000 of the steps, four visitors took turns at
+  writes, repairs, replacements and looking ahead, with faults of one to three holes among them. The
+  rest tried every mood on cards that are nearly full, that have about half their holes and refuse
+  half the moods, or whose bits are near 2^31, 2^53 or 2^63.
+- Those steps in five builds: plain, development, `--min`, release, and JavaScript by
+  `stet run --js`. All five print the same.
+- 24,576 calls of write or replace from Python, through a small wrapper. All matched the model, and
+  numbers that are out of range were turned away.
+- Releasing the package, `stet prove deps` in a caller's project, and releasing a caller that has
+  `must not panic` and claims that its card reads back. All pass.
+- Eight runs of a million visits, on several cores at once. They match the same runs made in turn.
+- Speed, on six cards from blank to full. A write or replace, a repair and two wear reports take
+  under 4 microseconds together. The demo and the simulation print the same figures as before the
+  ticket (4bf9217), and the plain card's million visits take about as long.
+
+Wasm and a release build for JavaScript weren't tried.
+
+### For the owner to decide
+The six points above still stand. These also follow from limits that README.md gives, so they aren't
+bugs. But in each, one ordinary mishap makes an even number of faults, so a checked card is sound and
+has the wrong mood. The worst is first.
+
+1. **A card that goes in the wrong way round is still sound.** In the demo's layout, holes 1 and 4
+   (mood 5) are seen as 63 and 60 if the card is turned around, and read as 3. Face down, they're 9
+   and 6, and read as 15. Writing 12 on the turned card punches 1 and 14. It then reads as 12 in that
+   booth, so reading it again doesn't help, and as 8 the right way round. Should the cards have a cut
+   corner, so that they only fit one way?
+2. **A reader that sees no holes reports a sound, blank card.** With holes 2 and 7 (mood 5) unseen,
+   writing 12 punches 1 and 13, and the next booth reads 9. Should booths test their readers?
+3. **A punch that jams after an even number of holes leaves a mood that the pet never had.** With all
+   but 1, 2, 4, 8, 16, 32 and 63 punched (mood 0), mood 4 asks for six holes. If just 1 and 2 are
+   made, the card reads as 3. Reading it again after punching would show that.
