@@ -69,10 +69,50 @@ test "a repair finishes a jammed punch" {
   expect card.repair(0).positions() == [7] and card.mood() == 0
 }
 
+test "a card with one hole is repaired with one more, or with three" {
+  (mood, added) = each((5, Holes.at([1])), (4, Holes.at([1, 2, 3])), (0, Holes.at([1, 2, 7])))
+  var card = card_with([4])
+  expect not card.is_sound() and wear_numbers(card) == (1, 62, 0, 3)
+  expect card.repair(mood) == added and card.mood() == mood
+}
+
+test "a repair can take five holes" {
+  var card = card_with_only([1, 2, 4, 7, 8, 16, 32, 63])
+  expect not card.is_sound() and wear_numbers(card) == (55, 8, 0, 5)
+  expect card.repair(7).positions() == [7, 8, 16, 32, 63]
+}
+
 test "two stray holes go unnoticed" {
   var card = card_with([1, 4, 9, 10])
   expect card.mood() == 6
   expect card.repair(6).positions() == [] and card == card_with([1, 4, 9, 10])
+}
+
+test "a punch that slips from 4 to 5 goes unnoticed" {
+  var card = card_with([1, 5])
+  expect card.is_sound() and card.mood() == 4
+  expect card.write(5).positions() == [2, 3]
+}
+
+fn turned_around(card: CheckedCard) -> CheckedCard {
+  card_with(card.holes.positions().map(position => Position(64 - position)))
+}
+
+test "a card that's turned around goes unnoticed, even if it's read again" {
+  var seen = turned_around(card_with([1, 4]))
+  expect seen == card_with([60, 63]) and seen.is_sound() and seen.mood() == 3
+  expect seen.write(12).positions() == [1, 14] and seen.mood() == 12
+  expect turned_around(seen) == card_with([1, 4, 50, 63]) and turned_around(seen).mood() == 8
+}
+
+test "a jam after an even number of holes goes unnoticed, and a write can finish it" {
+  jammed = card_with_only([4, 8, 16, 32, 63])
+  expect jammed.is_sound() and jammed.mood() == 3 and wear_numbers(jammed) == (58, 5, 48, 4)
+
+  var card = copy jammed
+  expect card.write(0) fails Refused { mood: 0 }
+  expect card == jammed
+  expect card.write(4).positions() == [8, 16, 32, 63]
 }
 
 test "a write can take six holes where a plain card takes one" {
@@ -135,6 +175,15 @@ test "a damaged card is never replaced, even if it can't be repaired" {
   var card = copy damaged
   expect card.write_or_replace(each(0..64)) fails Damaged {}
   expect card == damaged
+}
+
+test "once a damaged card is repaired, it can be kept or replaced" {
+  var card = card_with_only([1, 2])
+  expect card.write_or_replace(3) fails Damaged {}
+  expect card == card_with_only([1, 2])
+  expect card.repair(2).positions() == [1]
+  expect card.write_or_replace(2) == :kept(Holes.at([]))
+  expect card.write_or_replace(3) == :replaced(Holes.at([1, 2]))
 }
 
 type Outcome = punches(List<Int>) | refused(Int) | damaged

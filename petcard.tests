@@ -48,6 +48,12 @@ test "a mood can come back, though its hole is used" {
   expect card.mood() == 5 and card.holes.positions() == [1, 2, 4, 5, 7]
 }
 
+test "a stray hole changes the mood, and a write changes it back" {
+  var card = Card.from_holes(Holes.at([5, 9]))
+  expect card.mood() == 12
+  expect card.write(5).positions() == [1, 8] and card.mood() == 5
+}
+
 test "repeating the mood punches nothing, even on a full card" {
   var card = each(Card.new(), card_with_only([9, 63]), card_with_only([]))
   before = card
@@ -206,6 +212,15 @@ test "a card with one position left is kept just for the mood that it gives" {
   var card = card_with_only([5]), other = card_with_only([5])
   expect card.write_or_replace(0) == :kept(Holes.at([5]))
   expect other.write_or_replace(7) == :replaced(Holes.at([7]))
+}
+
+test "a card is kept until its last three positions are used, and then replaced" {
+  var card = card_with_only([1, 2, 3])
+  expect card.mood() == 0
+  expect card.wear() == Wear { punched: 60, unpunched: 3, refused_moods: 60, most_holes_next: 1 }
+  expect card.write_or_replace(3) == :kept(Holes.at([3]))
+  expect card.write_or_replace(0) == :kept(Holes.at([1, 2]))
+  expect card.write_or_replace(3) == :replaced(Holes.at([3]))
 }
 
 test "a card is kept for six holes, where a fresh one would take none" {
