@@ -1,12 +1,14 @@
 // Keeps a mechanical pet's changing mood on one punched card, by only adding holes.
 //
 // A card's positions are labeled 1 to 63, and its mood is the exclusive-or of the punched labels.
+// This file has the types that both kinds of card share. The cards are in plain.stet and
+// checked.stet.
 
 pub module
 
 must not panic
 
-part checked, proofs/checked, proofs/wear
+part holes, plain, checked, proofs/checked, proofs/wear
 
 import ./encoder
 import ./labels
@@ -20,79 +22,6 @@ pub type Mood = Int where 0 <= it < mood_count
 // A position's number is also its label.
 pub type Position = Int where 1 <= it <= position_count
 
-// A set of positions. Bit n stands for position n, so bit 0 is never set.
-pub type Holes { pub readonly bits: u64 } where (bits & 1) == 0
-
-// The order doesn't matter, and a position that's listed twice is still one hole.
-pub fn Holes.at(positions: [Position]) -> Holes {
-  claim every position: Position { result.has(position) == positions.has(position) }
-
-  var holes = Holes { bits: 0 }
-  for position in positions { holes.bits |= labels.only(position) }
-  holes
-}
-
-// Returns none if bit 0 is set. No card has that position, so the bits are likely to be shifted by
-// one, and would read as the wrong mood.
-pub fn Holes.from_bits(bits: u64) -> Holes? {
-  claim if bits % 2 == 0 { result?.bits == bits } else { result is none }
-
-  if (bits & 1) == 0 { Holes { bits } } else { none }
-}
-
-pub fn Holes.has(self, position: Position) -> Bool {
-  claim result == has_bit(@bits, position)
-
-  labels.has(@bits, position)
-}
-
-pub fn Holes.count(self) -> Int {
-  claim result == @positions().size
-
-  proof labels.count_members(@bits)
-  @bits.count_ones()
-}
-
-// Lists the positions in ascending order.
-pub fn Holes.positions(self) -> List<Position> {
-  claim result == labels.members(@bits)
-
-  // A booth that follows the list punches every hole once, and no others.
-  claim every position: Position { result.has(position) == @has(position) }
-  claim every i in 1..result.size { result[i - 1] < result[i] }
-
-  var positions = List<Position>()
-  for position in 1..=position_count {
-    if @has(position) { positions.push(position) }
-  }
-
-  positions
-}
-
-// A card is nothing but its holes, so no answer can depend on its history.
-pub type Card { pub readonly holes: Holes }
-
-// Returns a blank card.
-pub fn Card.new() -> Card {
-  claim result.holes.bits == 0 and result.mood() == 0
-
-  Card { holes: Holes { bits: 0 } }
-}
-
-// Returns the card that a visitor handed in. Every set of holes is a valid card.
-pub fn Card.from_holes(holes: Holes) -> Card {
-  claim result.holes == holes
-
-  Card { holes }
-}
-
-pub fn Card.mood(self) -> Mood {
-  claim result == labels.xor_of(@holes.positions())
-
-  proof labels.xor_members(@holes.bits)
-  labels.xor_all(@holes.bits)
-}
-
 // No set of the card's unpunched positions gives `mood`, and on a checked card, leaves it sound.
 // Other moods may still be possible.
 pub data Refused { mood: Mood }
@@ -103,145 +32,9 @@ Refused is Shown {
   }
 }
 
-// True if `holes` are all unpunched, and punching them would make the card read as `mood`.
-pub spec fn Card.would_give(self, holes: Holes, mood: Int) -> Bool {
-  (holes.bits & @holes.bits) == 0 and labels.xor_all(@holes.bits | holes.bits) == mood
-}
-
-// True if some set of at most `limit` new holes would make the card read as `mood`.
-pub spec fn Card.can_give_within(self, mood: Int, limit: Int) -> Bool {
-  opaque
-  any holes: Holes {
-    @would_give(holes, mood) and holes.bits.count_ones() <= limit
-  }
-}
-
-pub spec fn Card.can_give(self, mood: Int) -> Bool { @can_give_within(mood, position_count) }
-
-// Changes the mood with as few new holes as possible, and returns those holes for the booth to
-// punch.
-pub fn Card.write(edit self, mood: Mood) -> Holes fails Refused {
-  claim if succeeds { @mood() == mood } else { identical(self, old self) }
-
-  // No hole is closed, and the booth is told of exactly the new ones.
-  claim (old @holes.bits & ~@holes.bits) == 0
-  claim if succeeds { result.bits == (@holes.bits & ~(old @holes.bits)) }
-
-  // It does what `holes_needed` said it would.
-  claim if succeeds {
-    (old self).holes_needed(mood) == result
-  } else {
-    (old self).holes_needed(mood) is none
-  }
-
-  // No other way to that mood takes fewer holes.
-  claim if succeeds {
-    every other: Holes {
-      if (old self).would_give(other, mood) { result.count() <= other.count() }
-    }
-  }
-
-  // A visitor is only turned away if there's no way to that mood.
-  claim if fails {
-    every other: Holes { not (old self).would_give(other, mood) }
-  }
-
-  // A refusal names the mood that was asked for.
-  claim if fails Refused(refusal) { refusal.mood == mood }
-
-  // Repeating the mood is free, even on a full card.
-  claim if mood == (old self).mood() { succeeds and result.bits == 0 }
-
-  // A card that's less than half punched takes any mood cheaply. proved.stet adds these up to a
-  // card's life.
-  claim if old @holes.count() == 0 { succeeds and result.count() <= 1 }
-  claim if old @holes.count() < 32 { succeeds and result.count() <= 2 }
-  claim if succeeds { @holes.count() == old @holes.count() + result.count() }
-
-  claim never allocates
-  claim terminates
-
-  new_holes = @holes_needed(mood) else fail Refused { mood }
-  @holes.bits |= new_holes.bits
-  new_holes
-}
-
 // Which card the visitor leaves with, and the holes for the booth to punch in it. After `replaced`,
 // they go in a blank card, and the booth has to hand that out even if there are none.
 pub type Written = kept(Holes) | replaced(Holes)
-
-// Writes the mood, on a blank card if this one refuses it. Either way, `self` is then the card that
-// the visitor leaves with.
-pub fn Card.write_or_replace(edit self, mood: Mood) -> Written {
-  claim succeeds and @mood() == mood
-
-  // A card that's kept is punched as `write` would punch it, and a fresh one as a blank card is.
-  claim match result {
-    :kept(holes) => {
-      (old self).holes_needed(mood) == holes and @holes.bits == (old @holes.bits | holes.bits)
-    }
-    :replaced(holes) => Card.new().holes_needed(mood) == holes and @holes == holes
-  }
-
-  // A visitor only gives up a card if there's no way to that mood.
-  claim (result is :replaced(_)) == not (old self).can_give(mood)
-
-  // No card at all reads as that mood with fewer holes than a fresh one has.
-  claim if result is :replaced(_) {
-    every other: Holes {
-      if Card.from_holes(other).mood() == mood { @holes.count() <= other.count() }
-    }
-  }
-
-  claim never allocates
-  claim terminates
-
-  new_holes = @write(mood) catch Refused(_) {
-    self = Card.new()
-    return :replaced(@write(mood) catch Refused(_) { panic("a blank card takes any mood") })
-  }
-
-  :kept(new_holes)
-}
-
-// Returns the holes that `write` would punch, or none if it would refuse.
-pub fn Card.holes_needed(self, mood: Mood) -> Holes? {
-  claim if result is some(holes) {
-    @would_give(holes, mood) and every other: Holes {
-      if @would_give(other, mood) { holes.count() <= other.count() }
-    }
-  }
-
-  // Of several equally small sets, it's the one with the lowest position, then the next lowest.
-  claim if result is some(holes) {
-    every other: Holes {
-      if @would_give(other, mood) and other.count() == holes.count() {
-        other == holes or labels.comes_before(holes.bits, other.bits)
-      }
-    }
-  }
-
-  claim if result is none {
-    every other: Holes { not @would_give(other, mood) }
-  }
-
-  claim if mood == @mood() { result?.bits == 0 }
-  claim if @holes.count() == 0 { result is some(holes) and holes.count() <= 1 }
-  claim if @holes.count() < 32 { result is some(holes) and holes.count() <= 2 }
-  claim never panics
-  claim terminates
-
-  proof encoder.two_labels_suffice(@holes.unpunched(), @mood() ^ mood)
-  prove @holes.unpunched().count_ones() == 63 - @holes.count()
-  prove every holes: Holes {
-    @would_give(holes, mood)
-      == encoder.makes(@holes.unpunched(), holes.bits, @mood() ^ mood, :either)
-  } by {
-    if (holes.bits & @holes.bits) == 0 { labels.xor_all_of_union(@holes.bits, holes.bits) }
-  }
-
-  Holes { bits: try encoder.fewest_labels(@holes.unpunched(), @mood() ^ mood) }
-}
 
 // A count of holes doesn't say what a card is still good for, since that depends on which positions
 // are left. So this also says what the next write can do, or on a damaged card, the next repair.
@@ -255,58 +48,3 @@ pub data Wear {
   // The most holes that the next write could punch, or 0 if it would refuse every mood.
   most_holes_next: Int,
 }
-
-pub fn Card.wear(self) -> Wear {
-  claim result.punched == @holes.count() and result.punched + result.unpunched == 63
-  claim result.refused_moods == range_list(0, 64).count(mood => not @can_give(mood))
-
-  // A booth that's told the next visit is safe is never let down, and none is warned for nothing.
-  claim (result.refused_moods == 0) == every mood in 0..64 { @can_give(mood) }
-
-  // No mood takes more holes than it says, and some mood takes that many.
-  claim every mood in 0..64 {
-    @can_give(mood) == @can_give_within(mood, result.most_holes_next)
-  }
-
-  claim any mood in 0..64 {
-    @can_give(mood) and not @can_give_within(mood, result.most_holes_next - 1)
-  }
-
-  claim terminates
-
-  wear = @holes.wear(:either)
-  proof moods_are_differences(self, position_count)
-  proof moods_are_differences(self, wear.most_holes_next - 1)
-  proof reach_describes_card(self)
-  wear
-}
-
-// The wear of a card with these holes, whose next set of holes has to have that parity.
-fn Holes.wear(self, parity: encoder.Parity) -> Wear {
-  claim result.punched == @count() and result.punched + result.unpunched == 63
-  claim result.refused_moods == range_list(0, 64).count(mood => not @reaches(mood, 63, parity))
-  claim (result.refused_moods == 0) == every mood in 0..64 { @reaches(mood, 63, parity) }
-  claim every mood in 0..64 {
-    @reaches(mood, 63, parity) == @reaches(mood, result.most_holes_next, parity)
-  }
-
-  claim if result.refused_moods == 64 {
-    result.most_holes_next == 0
-  } else {
-    any mood in 0..64 {
-      @reaches(mood, 63, parity) and not @reaches(mood, result.most_holes_next - 1, parity)
-    }
-  }
-
-  reach = encoder.reach(@unpunched(), parity)
-  proof reach_counts_moods(self, reach, parity)
-  proof reach_finds_costliest_mood(self, reach, parity)
-  Wear {
-    punched: @count(),
-    unpunched: position_count - @count(),
-    refused_moods: mood_count - reach.differences.count_ones(),
-    most_holes_next: reach.most_labels,
-  }
-}
-
-fn Holes.unpunched(self) -> labels.LabelSet { ~(@bits | labels.only(0)) }

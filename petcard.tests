@@ -1,263 +1,7 @@
-import random
-import ./model
-
-const all_positions: List<Position> = List.filled_by(63, n => n + 1)
-
-fn card_with_only(unpunched: [Position]) -> Card {
-  Card.from_holes(Holes.at(all_positions.filter(position => not unpunched.has(position))))
-}
-
-test "a card reads as the exclusive-or of its punched labels" {
-  expect Card.new().mood() == 0
-  expect Card.from_holes(Holes.at([0b101, 0b110])).mood() == 0b011
-  expect Card.from_holes(Holes.at([1, 2, 3])).mood() == 0
-}
-
-test "a single hole reads as its own label" {
-  position = each(1..=63)
-  expect Card.from_holes(Holes.at([position])).mood() == position
-}
-
-test "holes can be listed in any order, and more than once" {
-  holes = Holes.at([63, 1, 9, 1])
-  expect holes.positions() == [1, 9, 63] and holes.count() == 3
-}
-
-test "holes survive being kept as bits or as positions" (positions: List<Position>) {
-  holes = Holes.at(positions)
-  expect Holes.from_bits(holes.bits) == holes
-  expect Holes.at(holes.positions()) == holes
-}
-
-test "bit n is position n, and there's no position 0" {
-  expect Holes.from_bits(0b1010) == Holes.at([1, 3])
-  expect Holes.from_bits(0b1011) is none
-}
-
 test "moods are 0 to 63, and positions are 1 to 63" {
   n = each(-1, 0, 1, 63, 64)
   expect (Mood.of(n) is not none) == [0, 1, 63].has(n)
   expect (Position.of(n) is not none) == [1, 63].has(n)
 }
 
-test "a mood can come back, though its hole is used" {
-  var card = Card.new()
-  expect card.write(5).positions() == [5]
-  expect card.write(0).positions() == [1, 4]
-  expect card.write(5).positions() == [2, 7]
-  expect card.mood() == 5 and card.holes.positions() == [1, 2, 4, 5, 7]
-}
-
-test "a stray hole changes the mood, and a write changes it back" {
-  var card = Card.from_holes(Holes.at([5, 9]))
-  expect card.mood() == 12
-  expect card.write(5).positions() == [1, 8] and card.mood() == 5
-}
-
-test "repeating the mood punches nothing, even on a full card" {
-  var card = each(Card.new(), card_with_only([9, 63]), card_with_only([]))
-  before = card
-  expect card.write(card.mood()).count() == 0
-  expect card == before
-}
-
-test "a card's last six positions can all go on one mood" {
-  var card = card_with_only([1, 2, 4, 8, 16, 32])
-  expect card.write(0).positions() == [1, 2, 4, 8, 16, 32]
-  expect card == card_with_only([])
-}
-
-test "a refused card is unchanged, and can still take another mood" {
-  var card = card_with_only([1, 2])
-  expect card.write(4) fails Refused { mood: 4 }
-  expect card == card_with_only([1, 2])
-  expect card.write(0).positions() == [1, 2]
-}
-
 expect "{Refused { mood: 4 }}" == "no set of the card's unpunched positions gives mood 4"
-
-fn expect_write_follows_model(edit card: Card, mood: Mood) {
-  before = card.holes.positions()
-  unpunched = all_positions.filter(position => not before.has(position))
-  planned = card.holes_needed(mood)
-  difference = model.xor_of(before) ^ mood
-  fewest = model.fewest_counts(unpunched)[difference] else {
-    expect card.write(mood) fails Refused { .. }
-    expect planned is none and card.holes.positions() == before
-    return
-  }
-
-  added = card.write(mood)
-  expect added == planned and added.count() == fewest
-  expect added.positions() == model.first_subset(unpunched, fewest, difference)
-
-  after = card.holes.positions()
-  expect after == (before + added.positions()).sorted()
-  expect model.xor_of(after) == mood and Card.from_holes(Holes.at(after)).mood() == mood
-}
-
-test "every write follows the model, from a blank card until long after its first refusal" {
-  var rng = random.new(each(0..100)), card = Card.new()
-  for _ in 0..120 { expect_write_follows_model(edit card, rng.below(64)) }
-}
-
-test "a card that someone else punched follows the model" (
-  some_positions: List<Position>,
-  moods: List<Mood>,
-) {
-  for start in [Card.from_holes(Holes.at(some_positions)), card_with_only(some_positions)] {
-    var card = copy start
-    for mood in moods { expect_write_follows_model(edit card, mood) }
-  }
-}
-
-test "a blank card takes any mood with one hole, and a full card only its own" {
-  expect Card.new().wear()
-    == Wear { punched: 0, unpunched: 63, refused_moods: 0, most_holes_next: 1 }
-  expect card_with_only([]).wear()
-    == Wear { punched: 63, unpunched: 0, refused_moods: 63, most_holes_next: 0 }
-}
-
-test "wear depends on which positions are left" {
-  expect card_with_only([1, 2, 4, 8, 16, 32]).wear()
-    == Wear { punched: 57, unpunched: 6, refused_moods: 0, most_holes_next: 6 }
-  expect card_with_only([1, 2, 3, 4, 5, 6]).wear()
-    == Wear { punched: 57, unpunched: 6, refused_moods: 56, most_holes_next: 2 }
-}
-
-test "wear agrees with the model on cards with any number of holes" {
-  size = each(0..=63)
-  var rng = random.new(size)
-  for _ in 0..20 {
-    unpunched = rng.sample(all_positions, size)
-    counts = model.fewest_counts(unpunched).filter_map(count => count)
-    wear = card_with_only(unpunched).wear()
-    expect wear.punched == 63 - size and wear.unpunched == size
-    expect wear.refused_moods == 64 - counts.size and wear.most_holes_next == counts.max()
-  }
-}
-
-// Counts the changes that a blank card takes before its first refusal.
-fn lifetime(next_mood: fn(Card) -> Mood) -> Int {
-  var card = Card.new(), changes = 0
-  loop {
-    _ = card.write(next_mood(card)) catch _ { return changes }
-    changes += 1
-  }
-}
-
-test "a pet that swings between two moods uses every position" {
-  swing = each(1..64)
-  expect lifetime(card => card.mood() ^ swing) == 32
-}
-
-test "a pet that always picks the costliest mood still gets 17 changes" {
-  var rng = random.new(each(0..100)), moods = List<Mood>.filled_by(64, n => n)
-  changes = lifetime(card => {
-    rng.shuffle(edit moods)  // Each run breaks the ties differently.
-    moods.max_by(mood => card.holes_needed(mood)?.count() else Int.max_value())
-      else panic("there are moods")
-  })
-
-  expect changes >= 17
-}
-
-// A card that spends a fresh field of 6 positions on every visit holds only 10 visits in 63.
-test "a blank card takes any 17 moods" (moods: [Mood; 17]) {
-  var card = Card.new()
-  for mood in moods { _ = card.write(mood) }
-  expect card.mood() == moods[16]
-}
-
-// A search found these moods. They use up the 32 labels that have just one of the bits 16 and 32,
-// and no set of the other labels can make such a difference.
-test "some moods wear out a blank card in 21 visits" {
-  moods: List<Mood> = [
-    40, 0, 41, 2, 45, 4, 45, 12, 40, 32, 40, 32, 40, 32, 40, 32, 40, 32, 2, 35, 12,
-  ]
-  var card = Card.new()
-  for mood in moods { _ = card.write(mood) }
-
-  expect moods.size == 21
-  expect card.write(28) fails Refused { mood: 28 }
-  expect card.wear().unpunched == 19 and card.wear().refused_moods == 32
-}
-
-test "a card with 31 holes takes any mood with two more, but one with 32 may refuse" {
-  var rng = random.new(each(0..200))
-  wear = Card.from_holes(Holes.at(rng.sample(all_positions, 31))).wear()
-  expect wear.refused_moods == 0 and wear.most_holes_next == 2
-
-  expect card_with_only(all_positions[..32]).wear().refused_moods == 0
-  expect card_with_only(all_positions[..31]).wear().refused_moods == 32
-}
-
-test "a write or replace keeps a card that takes the mood" {
-  var card = Card.new()
-  expect card.write_or_replace(5) == :kept(Holes.at([5]))
-  expect card.write_or_replace(5) == :kept(Holes.at([]))
-  expect card.write_or_replace(0) == :kept(Holes.at([1, 4]))
-}
-
-test "a full card is kept for its own mood, and replaced for another" {
-  var card = card_with_only([])
-  expect card.write_or_replace(0) == :kept(Holes.at([])) and card == card_with_only([])
-  expect card.write_or_replace(9) == :replaced(Holes.at([9]))
-  expect card.holes.positions() == [9] and card.mood() == 9
-  expect card.wear() == Wear { punched: 1, unpunched: 62, refused_moods: 0, most_holes_next: 2 }
-  expect card.write_or_replace(0) == :kept(Holes.at([1, 8]))
-}
-
-test "a card with one position left is kept just for the mood that it gives" {
-  var card = card_with_only([5]), other = card_with_only([5])
-  expect card.write_or_replace(0) == :kept(Holes.at([5]))
-  expect other.write_or_replace(7) == :replaced(Holes.at([7]))
-}
-
-test "a card is kept until its last three positions are used, and then replaced" {
-  var card = card_with_only([1, 2, 3])
-  expect card.mood() == 0
-  expect card.wear() == Wear { punched: 60, unpunched: 3, refused_moods: 60, most_holes_next: 1 }
-  expect card.write_or_replace(3) == :kept(Holes.at([3]))
-  expect card.write_or_replace(0) == :kept(Holes.at([1, 2]))
-  expect card.write_or_replace(3) == :replaced(Holes.at([3]))
-}
-
-test "a card is kept for six holes, where a fresh one would take none" {
-  var card = card_with_only([1, 2, 4, 8, 16, 32])
-  expect card.write_or_replace(0) == :kept(Holes.at([1, 2, 4, 8, 16, 32]))
-}
-
-// The labels 1 to 63 cancel out, so punching all that's left always gives mood 0.
-test "a plain card is never replaced for mood 0" (some_positions: List<Position>) {
-  for start in [Card.from_holes(Holes.at(some_positions)), card_with_only(some_positions)] {
-    var card = copy start
-    expect card.write_or_replace(0) is :kept(_)
-  }
-}
-
-// Returns the holes that a write should punch, or none if it should be refused.
-fn model_write(punched: [Position], mood: Mood) -> Holes? {
-  unpunched = all_positions.filter(position => not punched.has(position))
-  difference = model.xor_of(punched) ^ mood
-  fewest = try model.fewest_counts(unpunched)[difference]
-  subset = model.first_subset(unpunched, fewest, difference) else panic("the model counted one")
-  Holes.at(subset.map(label => Position(label)))
-}
-
-test "a write or replace follows the model, through several cards" {
-  var rng = random.new(each(0..100)), card = Card.new(), replacements = 0
-  for _ in 0..200 {
-    mood = rng.below(64)
-    before = card.holes.positions()
-    written = card.write_or_replace(mood)
-    if model_write(before, mood) is some(added) {
-      expect written == :kept(added) and card.holes == Holes.at(before + added.positions())
-    } else {
-      expect written == :replaced(card.holes) and card.holes == model_write([], mood)
-      replacements += 1
-    }
-  }
-
-  expect replacements >= 2
-}
