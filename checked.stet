@@ -32,36 +32,20 @@ pub spec fn CheckedCard.reads_as(self, mood: Int) -> Bool {
   @holes.bits.count_ones() % 2 == 0 and labels.xor_all(@holes.bits) == mood
 }
 
-// True if `holes` are all unpunched, and punching them would leave the card sound and reading as
-// `mood`.
+// The claims below, and a caller's, use these four terms. kind.stet defines them for both cards.
 pub spec fn CheckedCard.would_give(self, holes: Holes, mood: Int) -> Bool {
-  (holes.bits & @holes.bits) == 0
-    and (@holes.bits | holes.bits).count_ones() % 2 == 0
-    and labels.xor_all(@holes.bits | holes.bits) == mood
+  Kind.checked.would_give(@holes, holes, mood)
 }
 
-// True if `holes` would give `mood`, no fewer would, and of as many, they have the lowest position,
-// then the next lowest, and so on.
 pub spec fn CheckedCard.is_best(self, holes: Holes, mood: Int) -> Bool {
-  opaque
-  @would_give(holes, mood) and every other: Holes {
-    if @would_give(other, mood) and other != holes {
-      holes.bits.count_ones() < other.bits.count_ones()
-        or (holes.bits.count_ones() == other.bits.count_ones()
-          and labels.comes_before(holes.bits, other.bits))
-    }
-  }
+  Kind.checked.is_best(@holes, holes, mood)
 }
 
-// True if some set of at most `limit` new holes would give `mood`.
 pub spec fn CheckedCard.can_give_within(self, mood: Int, limit: Int) -> Bool {
-  opaque
-  any holes: Holes {
-    @would_give(holes, mood) and holes.bits.count_ones() <= limit
-  }
+  Kind.checked.can_give_within(@holes, mood, limit)
 }
 
-pub spec fn CheckedCard.can_give(self, mood: Int) -> Bool { @can_give_within(mood, position_count) }
+pub spec fn CheckedCard.can_give(self, mood: Int) -> Bool { Kind.checked.can_give(@holes, mood) }
 
 // The card has an odd number of holes. The reader may be at fault, so read the card again before
 // repairing it.
@@ -178,21 +162,14 @@ pub fn CheckedCard.holes_to_write(self, mood: Mood) -> Holes fails Damaged | Ref
 
 // Returns the holes that `repair` would punch, or fails as it would.
 pub fn CheckedCard.holes_to_repair(self, mood: Mood) -> Holes fails Refused {
-  claim if succeeds { @would_give(result, mood) and @is_best(result, mood) }
+  claim if succeeds { @is_best(result, mood) }
   claim if fails Refused(refusal) { refusal.mood == mood and not @can_give(mood) }
   claim if @reads_as(mood) { succeeds and result.bits == 0 }
   claim if @is_sound() and @holes.count() < 32 { succeeds and result.count() <= 2 }
   claim never panics
   claim terminates
 
-  difference = labels.xor_all(@holes.bits) ^ mood
-  proof encoder.a_pair_suffices(@holes.unpunched(), difference)
-  prove @holes.unpunched().count_ones() == 63 - @holes.count()
-  proof checked_mood_is_difference(self, mood, position_count)
-  bits = encoder.fewest_labels(@holes.unpunched(), difference, @parity_needed())
-    else fail Refused { mood }
-  proof fewest_labels_are_best(self, mood, Holes { bits })
-  Holes { bits }
+  Kind.checked.best_holes(@holes, mood) else fail Refused { mood }
 }
 
 // Reports on the next write if the card is sound, and on the next repair if it's damaged.
@@ -216,12 +193,5 @@ pub fn CheckedCard.wear(self) -> Wear {
 
   claim terminates
 
-  wear = @holes.wear(@parity_needed())
-  proof checked_moods_are_differences(self, position_count)
-  wear
-}
-
-// An even number of new holes keeps a card sound, and an odd number makes a damaged one sound.
-fn CheckedCard.parity_needed(self) -> encoder.Parity {
-  if @is_sound() { :even } else { :odd }
+  @holes.wear(:checked)
 }

@@ -53,26 +53,29 @@ pub fn Holes.positions(self) -> List<Position> {
 
 fn Holes.unpunched(self) -> labels.LabelSet { ~(@bits | labels.only(0)) }
 
-// The wear of a card with these holes, whose next set of holes has to have that parity.
-fn Holes.wear(self, parity: encoder.Parity) -> Wear {
+// The wear of a card of that kind with these holes.
+fn Holes.wear(self, kind: Kind) -> Wear {
   claim result.punched == @count() and result.punched + result.unpunched == 63
-  claim result.refused_moods == range_list(0, 64).count(mood => not @reaches(mood, 63, parity))
-  claim (result.refused_moods == 0) == every mood in 0..64 { @reaches(mood, 63, parity) }
+  claim result.refused_moods == range_list(0, 64).count(mood => not kind.can_give(self, mood))
+  claim (result.refused_moods == 0) == every mood in 0..64 { kind.can_give(self, mood) }
   claim every mood in 0..64 {
-    @reaches(mood, 63, parity) == @reaches(mood, result.most_holes_next, parity)
+    kind.can_give(self, mood) == kind.can_give_within(self, mood, result.most_holes_next)
   }
 
   claim if result.refused_moods == 64 {
     result.most_holes_next == 0
   } else {
     any mood in 0..64 {
-      @reaches(mood, 63, parity) and not @reaches(mood, result.most_holes_next - 1, parity)
+      kind.can_give(self, mood) and not kind.can_give_within(self, mood, result.most_holes_next - 1)
     }
   }
 
-  reach = encoder.reach(@unpunched(), parity)
-  proof reach_counts_moods(self, reach, parity)
-  proof reach_finds_costliest_mood(self, reach, parity)
+  reach = encoder.reach(@unpunched(), kind.parity_needed(self))
+  proof reach_counts_moods(kind, self, reach)
+  proof reach_finds_costliest_mood(kind, self, reach)
+  proof moods_are_differences(kind, self, position_count)
+  proof moods_are_differences(kind, self, reach.most_labels)
+  proof moods_are_differences(kind, self, reach.most_labels - 1)
   Wear {
     punched: @count(),
     unpunched: position_count - @count(),

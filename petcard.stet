@@ -2,13 +2,13 @@
 //
 // A card's positions are labeled 1 to 63, and its mood is the exclusive-or of the punched labels.
 // This file has the types that both kinds of card share. The cards are in plain.stet and
-// checked.stet.
+// checked.stet, and the rule that both follow is in kind.stet.
 
 pub module
 
 must not panic
 
-part holes, plain, checked, proofs/checked, proofs/wear
+part holes, kind, plain, checked, proofs/kind, proofs/wear
 
 import ./encoder
 import ./labels

@@ -26,20 +26,20 @@ pub fn Card.mood(self) -> Mood {
   labels.xor_all(@holes.bits)
 }
 
-// True if `holes` are all unpunched, and punching them would make the card read as `mood`.
+// The claims below, and a caller's, use these four terms. kind.stet defines them for both cards.
 pub spec fn Card.would_give(self, holes: Holes, mood: Int) -> Bool {
-  (holes.bits & @holes.bits) == 0 and labels.xor_all(@holes.bits | holes.bits) == mood
+  Kind.plain.would_give(@holes, holes, mood)
 }
 
-// True if some set of at most `limit` new holes would make the card read as `mood`.
+pub spec fn Card.is_best(self, holes: Holes, mood: Int) -> Bool {
+  Kind.plain.is_best(@holes, holes, mood)
+}
+
 pub spec fn Card.can_give_within(self, mood: Int, limit: Int) -> Bool {
-  opaque
-  any holes: Holes {
-    @would_give(holes, mood) and holes.bits.count_ones() <= limit
-  }
+  Kind.plain.can_give_within(@holes, mood, limit)
 }
 
-pub spec fn Card.can_give(self, mood: Int) -> Bool { @can_give_within(mood, position_count) }
+pub spec fn Card.can_give(self, mood: Int) -> Bool { Kind.plain.can_give(@holes, mood) }
 
 // Changes the mood with as few new holes as possible, and returns those holes for the booth to
 // punch.
@@ -57,20 +57,8 @@ pub fn Card.write(edit self, mood: Mood) -> Holes fails Refused {
     (old self).holes_needed(mood) is none
   }
 
-  // No other way to that mood takes fewer holes.
-  claim if succeeds {
-    every other: Holes {
-      if (old self).would_give(other, mood) { result.count() <= other.count() }
-    }
-  }
-
-  // A visitor is only turned away if there's no way to that mood.
-  claim if fails {
-    every other: Holes { not (old self).would_give(other, mood) }
-  }
-
-  // A refusal names the mood that was asked for.
-  claim if fails Refused(refusal) { refusal.mood == mood }
+  claim if succeeds { (old self).is_best(result, mood) }
+  claim if fails Refused(refusal) { refusal.mood == mood and not (old self).can_give(mood) }
 
   // Repeating the mood is free, even on a full card.
   claim if mood == (old self).mood() { succeeds and result.bits == 0 }
@@ -125,41 +113,14 @@ pub fn Card.write_or_replace(edit self, mood: Mood) -> Written {
 
 // Returns the holes that `write` would punch, or none if it would refuse.
 pub fn Card.holes_needed(self, mood: Mood) -> Holes? {
-  claim if result is some(holes) {
-    @would_give(holes, mood) and every other: Holes {
-      if @would_give(other, mood) { holes.count() <= other.count() }
-    }
-  }
-
-  // Of several equally small sets, it's the one with the lowest position, then the next lowest.
-  claim if result is some(holes) {
-    every other: Holes {
-      if @would_give(other, mood) and other.count() == holes.count() {
-        other == holes or labels.comes_before(holes.bits, other.bits)
-      }
-    }
-  }
-
-  claim if result is none {
-    every other: Holes { not @would_give(other, mood) }
-  }
-
+  claim if result is some(holes) { @is_best(holes, mood) } else { not @can_give(mood) }
   claim if mood == @mood() { result?.bits == 0 }
   claim if @holes.count() == 0 { result is some(holes) and holes.count() <= 1 }
   claim if @holes.count() < 32 { result is some(holes) and holes.count() <= 2 }
   claim never panics
   claim terminates
 
-  proof encoder.two_labels_suffice(@holes.unpunched(), @mood() ^ mood)
-  prove @holes.unpunched().count_ones() == 63 - @holes.count()
-  prove every holes: Holes {
-    @would_give(holes, mood)
-      == encoder.makes(@holes.unpunched(), holes.bits, @mood() ^ mood, :either)
-  } by {
-    if (holes.bits & @holes.bits) == 0 { labels.xor_all_of_union(@holes.bits, holes.bits) }
-  }
-
-  Holes { bits: try encoder.fewest_labels(@holes.unpunched(), @mood() ^ mood) }
+  Kind.plain.best_holes(@holes, mood)
 }
 
 pub fn Card.wear(self) -> Wear {
@@ -180,9 +141,8 @@ pub fn Card.wear(self) -> Wear {
 
   claim terminates
 
-  wear = @holes.wear(:either)
-  proof moods_are_differences(self, position_count)
-  proof moods_are_differences(self, wear.most_holes_next - 1)
-  proof reach_describes_card(self)
-  wear
+  // A plain card never refuses every mood, since it can keep its own.
+  prove @would_give(Holes { bits: 0 }, @mood())
+  prove @can_give(@mood())
+  @holes.wear(:plain)
 }
