@@ -1,5 +1,8 @@
 // Rules that span several calls. Each is a function that makes the real calls, and is only here for
 // its claims, so the package's users can't import this file.
+//
+// A law's name begins with its kind of card, and a plain card's law is followed by its twin. Those
+// that only a checked card has come last.
 
 import ./labels
 import ./petcard { Card, CheckedCard, Damaged, Holes, Mood, Position, Refused, Written }
@@ -9,7 +12,7 @@ const fresh_field_visits = 10
 
 // Takes a blank card through `moods`, and returns how many visits it lasted, or none if it was
 // never refused.
-pub fn visits_before_refusal(moods: [Mood]) -> Int? {
+pub fn plain_visits_before_refusal(moods: [Mood]) -> Int? {
   claim if result is some(visits) { visits >= 17 and visits > fresh_field_visits }
 
   var card = Card.new()
@@ -23,74 +26,7 @@ pub fn visits_before_refusal(moods: [Mood]) -> Int? {
   none
 }
 
-// A booth can trust the wear report: a visit that it calls safe isn't refused, and no visit takes
-// more holes than it allows for.
-pub fn write_after_wear(edit card: Card, mood: Mood) -> Holes fails Refused {
-  spec wear = (old card).wear()
-
-  claim if wear.refused_moods == 0 { succeeds }
-  claim if succeeds { result.count() <= wear.most_holes_next }
-
-  spec before = card
-  prove before.can_give(mood) == before.can_give_within(mood, wear.most_holes_next)
-  new_holes = card.write(mood)
-  prove before.can_give(mood)
-  new_holes
-}
-
-// A booth sees holes at `seen`, and punches the positions that it's given. Returns the mood that
-// the next booth reads from the holes alone.
-pub fn punch_and_pass_on(seen: [Position], mood: Mood) -> Mood fails Refused {
-  claim if succeeds { result == mood }
-
-  // Reading the holes and listing the new ones can't hang a booth either.
-  claim terminates
-
-  var card = Card.from_holes(Holes.at(seen))
-  new_holes = card.write(mood)
-  to_punch = new_holes.positions()
-
-  // The booth is never sent to a position that's punched already.
-  prove every position: Position { not (seen.has(position) and to_punch.has(position)) }
-
-  handed_on = Holes.at(seen + to_punch)
-  proof labels.same_members(handed_on.bits, card.holes.bits)
-  Card.from_holes(handed_on).mood()
-}
-
-// A booth can trust a checked card's wear report too. On a sound card, a repair is a write.
-pub fn repair_after_wear(edit card: CheckedCard, mood: Mood) -> Holes fails Refused {
-  spec wear = (old card).wear()
-
-  claim if wear.refused_moods == 0 { succeeds }
-  claim if succeeds { result.count() <= wear.most_holes_next }
-
-  spec before = card
-  prove before.can_give(mood) == before.can_give_within(mood, wear.most_holes_next)
-  new_holes = card.repair(mood)
-  prove before.can_give(mood)
-  new_holes
-}
-
-// A sound card gains or loses the hole at `fault`. Returns true if a booth then reports damage when
-// it reads, looks ahead or writes in either way, and neither punches nor replaces the card.
-pub fn notices_one_fault(sound: CheckedCard, fault: Position, mood: Mood) -> Bool {
-  require sound.is_sound()
-
-  claim succeeds and result
-
-  proof labels.count_after_flip(sound.holes.bits, fault)
-  seen = Holes.from_bits(sound.holes.bits ^ (u64(1) << fault)) else return false
-  var card = CheckedCard.from_holes(seen), reports = 0
-  _ = card.mood() catch Damaged(_) { reports += 1 }
-  _ = card.holes_to_write(mood) catch Damaged(_) { reports += 1 }
-  _ = card.write(mood) catch Damaged(_) { reports += 1 }
-  _ = card.write_or_replace(mood) catch Damaged(_) { reports += 1 }
-  reports == 4 and card.holes == seen
-}
-
-// Takes a blank checked card through `moods`, and returns how many visits it lasted, or none if it
-// was never refused.
+// The same, of a checked card.
 pub fn checked_visits_before_refusal(moods: [Mood]) -> Int? {
   // The booths' own holes are never taken for damage.
   claim succeeds
@@ -107,59 +43,38 @@ pub fn checked_visits_before_refusal(moods: [Mood]) -> Int? {
   none
 }
 
-// A booth sees holes at `seen` on a checked card, writes or repairs it, and punches the positions
-// that it's given. Returns the mood that the next booth reads, or none if that one finds damage.
-pub fn punch_checked_and_pass_on(seen: [Position], mood: Mood, is_repair: Bool) -> Mood?
-    fails Damaged | Refused {
-  claim if succeeds { result == mood }
-  claim terminates
+// A booth can trust the wear report: a visit that it calls safe isn't refused, and no visit takes
+// more holes than it allows for.
+pub fn plain_visit_after_wear(edit card: Card, mood: Mood) -> Holes fails Refused {
+  spec wear = (old card).wear()
 
-  var card = CheckedCard.from_holes(Holes.at(seen))
-  new_holes = if is_repair { card.repair(mood) } else { card.write(mood) }
-  to_punch = new_holes.positions()
+  claim if wear.refused_moods == 0 { succeeds }
+  claim if succeeds { result.count() <= wear.most_holes_next }
 
-  // The booth is never sent to a position that's punched already.
-  prove every position: Position { not (seen.has(position) and to_punch.has(position)) }
-
-  handed_on = Holes.at(seen + to_punch)
-  proof labels.same_members(handed_on.bits, card.holes.bits)
-  CheckedCard.from_holes(handed_on).mood() catch Damaged(_) { return none }
+  spec before = card
+  prove before.can_give(mood) == before.can_give_within(mood, wear.most_holes_next)
+  new_holes = card.write(mood)
+  prove before.can_give(mood)
+  new_holes
 }
 
-type Outcome = punches(Holes) | refused(Mood) | damaged
+// The same, of a checked card's repair. On a sound card, that's a write.
+pub fn checked_visit_after_wear(edit card: CheckedCard, mood: Mood) -> Holes fails Refused {
+  spec wear = (old card).wear()
 
-fn outcome_of(call: fn() -> Holes fails Damaged | Refused) -> Outcome {
-  holes = call() catch failure {
-    return match failure {
-      Damaged(_) => :damaged
-      Refused(refusal) => :refused(refusal.mood)
-    }
-  }
+  claim if wear.refused_moods == 0 { succeeds }
+  claim if succeeds { result.count() <= wear.most_holes_next }
 
-  :punches(holes)
-}
-
-// Returns true if a write and a repair each punch what looking ahead said, or fail as it said.
-pub fn looking_ahead_is_right(card: CheckedCard, mood: Mood) -> Bool {
-  claim result
-
-  var written = copy card, repaired = copy card
-  outcome_of(() => written.write(mood)) == outcome_of(() => card.holes_to_write(mood))
-    and outcome_of(() => repaired.repair(mood)) == outcome_of(() => card.holes_to_repair(mood))
-}
-
-// Returns true if a repair does just what a write does.
-pub fn repair_is_write(card: CheckedCard, mood: Mood) -> Bool {
-  claim result == card.is_sound()
-
-  var written = copy card, repaired = copy card
-  outcome_of(() => written.write(mood)) == outcome_of(() => repaired.repair(mood))
-    and written.holes == repaired.holes
+  spec before = card
+  prove before.can_give(mood) == before.can_give_within(mood, wear.most_holes_next)
+  new_holes = card.repair(mood)
+  prove before.can_give(mood)
+  new_holes
 }
 
 // Returns true if a write or replace keeps the card just when a write goes through, and then
 // punches the same holes. Otherwise it has to do what a write does to a blank card.
-pub fn keeps_when_written(card: Card, mood: Mood) -> Bool {
+pub fn plain_keeps_when_written(card: Card, mood: Mood) -> Bool {
   claim succeeds and result
 
   var tried = copy card, own = copy card, blank = Card.new()
@@ -172,7 +87,7 @@ pub fn keeps_when_written(card: Card, mood: Mood) -> Bool {
 }
 
 // The same, of a checked card that's sound.
-pub fn keeps_checked_when_written(card: CheckedCard, mood: Mood) -> Bool {
+pub fn checked_keeps_when_written(card: CheckedCard, mood: Mood) -> Bool {
   require card.is_sound()
 
   claim succeeds and result
@@ -189,14 +104,48 @@ pub fn keeps_checked_when_written(card: CheckedCard, mood: Mood) -> Bool {
 // A booth saw holes at `seen`, and punches the positions that it's given, in that card or a blank
 // one as it's told. Returns the holes that the visitor leaves with.
 fn holes_handed_on(seen: [Position], written: Written) -> Holes {
+  // The booth is never sent to a position that's punched already.
+  proved require if written is :kept(new_holes) {
+    every position: Position {
+      not (seen.has(position) and new_holes.positions().has(position))
+    }
+  }
+
   match written {
     :kept(new_holes) => Holes.at(seen + new_holes.positions())
     :replaced(new_holes) => Holes.at(new_holes.positions())
   }
 }
 
+// Returns the mood that the next booth reads from the holes alone, after a write.
+pub fn plain_punch_and_pass_on(seen: [Position], mood: Mood) -> Mood fails Refused {
+  claim if succeeds { result == mood }
+
+  // Reading the holes and listing the new ones can't hang a booth either.
+  claim terminates
+
+  var card = Card.from_holes(Holes.at(seen))
+  new_holes = card.write(mood)
+  handed_on = holes_handed_on(seen, :kept(new_holes))
+  proof labels.same_members(handed_on.bits, card.holes.bits)
+  Card.from_holes(handed_on).mood()
+}
+
+// The same, of a checked card's write or repair. Returns none if the next booth finds damage.
+pub fn checked_punch_and_pass_on(seen: [Position], mood: Mood, is_repair: Bool) -> Mood?
+    fails Damaged | Refused {
+  claim if succeeds { result == mood }
+  claim terminates
+
+  var card = CheckedCard.from_holes(Holes.at(seen))
+  new_holes = if is_repair { card.repair(mood) } else { card.write(mood) }
+  handed_on = holes_handed_on(seen, :kept(new_holes))
+  proof labels.same_members(handed_on.bits, card.holes.bits)
+  CheckedCard.from_holes(handed_on).mood() catch Damaged(_) { return none }
+}
+
 // Returns the mood that the next booth reads from the holes alone, after a write or replace.
-pub fn punch_or_replace_and_pass_on(seen: [Position], mood: Mood) -> Mood {
+pub fn plain_punch_or_replace_and_pass_on(seen: [Position], mood: Mood) -> Mood {
   claim result == mood
   claim terminates
 
@@ -207,7 +156,7 @@ pub fn punch_or_replace_and_pass_on(seen: [Position], mood: Mood) -> Mood {
 }
 
 // The same, of a checked card. Returns none if the next booth finds damage.
-pub fn punch_or_replace_checked_and_pass_on(seen: [Position], mood: Mood) -> Mood? fails Damaged {
+pub fn checked_punch_or_replace_and_pass_on(seen: [Position], mood: Mood) -> Mood? fails Damaged {
   claim succeeds == CheckedCard.from_holes(Holes.at(seen)).is_sound()
   claim if succeeds { result == mood }
   claim terminates
@@ -216,4 +165,52 @@ pub fn punch_or_replace_checked_and_pass_on(seen: [Position], mood: Mood) -> Moo
   handed_on = holes_handed_on(seen, card.write_or_replace(mood))
   proof labels.same_members(handed_on.bits, card.holes.bits)
   CheckedCard.from_holes(handed_on).mood() catch Damaged(_) { return none }
+}
+
+// A sound card gains or loses the hole at `fault`. Returns true if a booth then reports damage when
+// it reads, looks ahead or writes in either way, and neither punches nor replaces the card.
+pub fn checked_notices_one_fault(sound: CheckedCard, fault: Position, mood: Mood) -> Bool {
+  require sound.is_sound()
+
+  claim succeeds and result
+
+  proof labels.count_after_flip(sound.holes.bits, fault)
+  seen = Holes.from_bits(sound.holes.bits ^ (u64(1) << fault)) else return false
+  var card = CheckedCard.from_holes(seen), reports = 0
+  _ = card.mood() catch Damaged(_) { reports += 1 }
+  _ = card.holes_to_write(mood) catch Damaged(_) { reports += 1 }
+  _ = card.write(mood) catch Damaged(_) { reports += 1 }
+  _ = card.write_or_replace(mood) catch Damaged(_) { reports += 1 }
+  reports == 4 and card.holes == seen
+}
+
+type Outcome = punches(Holes) | refused(Mood) | damaged
+
+fn outcome_of(call: fn() -> Holes fails Damaged | Refused) -> Outcome {
+  holes = call() catch failure {
+    return match failure {
+      Damaged(_) => :damaged
+      Refused(refusal) => :refused(refusal.mood)
+    }
+  }
+
+  :punches(holes)
+}
+
+// Returns true if a write and a repair each punch what looking ahead said, or fail as it said.
+pub fn checked_looking_ahead_is_right(card: CheckedCard, mood: Mood) -> Bool {
+  claim result
+
+  var written = copy card, repaired = copy card
+  outcome_of(() => written.write(mood)) == outcome_of(() => card.holes_to_write(mood))
+    and outcome_of(() => repaired.repair(mood)) == outcome_of(() => card.holes_to_repair(mood))
+}
+
+// Returns true if a repair does just what a write does.
+pub fn checked_repair_is_write(card: CheckedCard, mood: Mood) -> Bool {
+  claim result == card.is_sound()
+
+  var written = copy card, repaired = copy card
+  outcome_of(() => written.write(mood)) == outcome_of(() => repaired.repair(mood))
+    and written.holes == repaired.holes
 }
