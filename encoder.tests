@@ -1,5 +1,6 @@
 import random
 import ./model
+import ./positions { all_positions }
 
 fn set_of(members: [Int]) -> LabelSet {
   var set: LabelSet = 0
@@ -9,19 +10,14 @@ fn set_of(members: [Int]) -> LabelSet {
 
 // `available` is in ascending order.
 fn expect_same_as_model(available: [Int]) {
-  expect_first_subsets(available, :either, model.fewest_counts(available))
-  expect_first_subsets(available, :even, model.fewest_counts_by_parity(available, 0))
-  expect_first_subsets(available, :odd, model.fewest_counts_by_parity(available, 1))
+  expect_best_subsets(available, :either, model.fewest_counts(available))
+  expect_best_subsets(available, :even, model.fewest_counts_by_parity(available, 0))
+  expect_best_subsets(available, :odd, model.fewest_counts_by_parity(available, 1))
 }
 
-fn expect_first_subsets(available: [Int], parity: Parity, counts: [Int?]) {
-  for difference, count in counts {
-    expected = if count is some(size) {
-      model.first_subset(available, size, difference)
-    } else {
-      none
-    }
-
+fn expect_best_subsets(available: [Int], parity: Parity, counts: [Int?]) {
+  for difference in 0..64 {
+    expected = model.best_subset(available, counts, difference)
     expect fewest_labels(set_of(available), difference, parity)
       == expected.map(subset => set_of(subset))
   }
@@ -57,7 +53,7 @@ test "an even set can take six labels, and an odd one seven" {
 }
 
 test "31 labels aren't enough if they all lack a bit" {
-  expect fewest_labels(set_of(List.filled_by(31, n => n + 1)), each(32..64)) is none
+  expect fewest_labels(set_of(all_positions[..31]), each(32..64)) is none
 }
 
 test "it agrees with the model on every set of three-bit labels" {
@@ -71,10 +67,10 @@ test "it agrees with the model on sets of every size" {
 
   // Small sets get more tries, since they have the long answers and the refusals.
   for _ in 0..(if size <= 16 { 50 } else { 10 }) {
-    expect_same_as_model(rng.sample(List.filled_by(63, n => n + 1), size).sorted())
+    expect_same_as_model(rng.sample(all_positions, size).sorted())
   }
 }
 
 test "it agrees with the model on generated sets" (members: List<Label>) {
-  expect_same_as_model(List.filled_by(63, n => n + 1).filter(label => members.has(label)))
+  expect_same_as_model(all_positions.filter(label => members.has(label)))
 }

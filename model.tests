@@ -32,7 +32,7 @@ pub fn fewest_counts_by_parity(labels: [Int], remainder: Int) -> List<Int?> {
 }
 
 // Returns the first subset, in dictionary order, that has `size` labels and makes `difference`.
-pub fn first_subset(labels: [Int], size: Int, difference: Int) -> List<Int>? {
+fn first_subset(labels: [Int], size: Int, difference: Int) -> List<Int>? {
   if size == 0 {
     return if difference == 0 { [] } else { none }
   }
@@ -44,4 +44,28 @@ pub fn first_subset(labels: [Int], size: Int, difference: Int) -> List<Int>? {
   }
 
   none
+}
+
+// Returns the first of the smallest subsets that make `difference`, or none if `counts` has none.
+pub fn best_subset(labels: [Int], counts: [Int?], difference: Int) -> List<Int>? {
+  fewest = try counts[difference]
+  first_subset(labels, fewest, difference) else panic("the model counted one")
+}
+
+pub type Kind = plain | checked
+
+// Returns the positions to punch so that a card of that kind reads as `mood`, or none if it has to
+// refuse. For a damaged card, that's a repair.
+pub fn to_punch(kind: Kind, punched: [Int], mood: Int) -> List<Int>? {
+  var unpunched = List<Int>()
+  for label in 1..=63 {
+    if not punched.has(label) { unpunched.push(label) }
+  }
+
+  counts = match kind {
+    :plain => fewest_counts(unpunched)
+    :checked => fewest_counts_by_parity(unpunched, punched.size % 2)
+  }
+
+  best_subset(unpunched, counts, xor_of(punched) ^ mood)
 }

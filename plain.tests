@@ -1,22 +1,21 @@
 import random
 import ./model
 import ./petcard { Card, Holes, Mood, Position, Refused, Wear }
+import ./positions { all_but, all_positions }
 
-const all_positions: List<Position> = List.filled_by(63, n => n + 1)
+fn card_with(punched: [Position]) -> Card { Card.from_holes(Holes.at(punched)) }
 
-fn card_with_only(unpunched: [Position]) -> Card {
-  Card.from_holes(Holes.at(all_positions.filter(position => not unpunched.has(position))))
-}
+fn card_with_all_but(unpunched: [Position]) -> Card { card_with(all_but(unpunched)) }
 
 test "a card reads as the exclusive-or of its punched labels" {
   expect Card.new().mood() == 0
-  expect Card.from_holes(Holes.at([0b101, 0b110])).mood() == 0b011
-  expect Card.from_holes(Holes.at([1, 2, 3])).mood() == 0
+  expect card_with([0b101, 0b110]).mood() == 0b011
+  expect card_with([1, 2, 3]).mood() == 0
 }
 
 test "a single hole reads as its own label" {
   position = each(1..=63)
-  expect Card.from_holes(Holes.at([position])).mood() == position
+  expect card_with([position]).mood() == position
 }
 
 test "a mood can come back, though its hole is used" {
@@ -28,49 +27,46 @@ test "a mood can come back, though its hole is used" {
 }
 
 test "a stray hole changes the mood, and a write changes it back" {
-  var card = Card.from_holes(Holes.at([5, 9]))
+  var card = card_with([5, 9])
   expect card.mood() == 12
   expect card.write(5).positions() == [1, 8] and card.mood() == 5
 }
 
 test "repeating the mood punches nothing, even on a full card" {
-  var card = each(Card.new(), card_with_only([9, 63]), card_with_only([]))
+  var card = each(Card.new(), card_with_all_but([9, 63]), card_with_all_but([]))
   before = card
   expect card.write(card.mood()).count() == 0
   expect card == before
 }
 
 test "a card's last six positions can all go on one mood" {
-  var card = card_with_only([1, 2, 4, 8, 16, 32])
+  var card = card_with_all_but([1, 2, 4, 8, 16, 32])
   expect card.write(0).positions() == [1, 2, 4, 8, 16, 32]
-  expect card == card_with_only([])
+  expect card == card_with_all_but([])
 }
 
 test "a refused card is unchanged, and can still take another mood" {
-  var card = card_with_only([1, 2])
+  var card = card_with_all_but([1, 2])
   expect card.write(4) fails Refused { mood: 4 }
-  expect card == card_with_only([1, 2])
+  expect card == card_with_all_but([1, 2])
   expect card.write(0).positions() == [1, 2]
 }
 
 fn expect_write_follows_model(edit card: Card, mood: Mood) {
   before = card.holes.positions()
-  unpunched = all_positions.filter(position => not before.has(position))
   planned = card.holes_needed(mood)
-  difference = model.xor_of(before) ^ mood
-  fewest = model.fewest_counts(unpunched)[difference] else {
+  expected = model.to_punch(:plain, before, mood) else {
     expect card.write(mood) fails Refused { .. }
     expect planned is none and card.holes.positions() == before
     return
   }
 
   added = card.write(mood)
-  expect added == planned and added.count() == fewest
-  expect added.positions() == model.first_subset(unpunched, fewest, difference)
+  expect added == planned and added.positions() == expected and added.count() == expected.size
 
   after = card.holes.positions()
   expect after == (before + added.positions()).sorted()
-  expect model.xor_of(after) == mood and Card.from_holes(Holes.at(after)).mood() == mood
+  expect model.xor_of(after) == mood and card_with(after).mood() == mood
 }
 
 test "every write follows the model, from a blank card until long after its first refusal" {
@@ -82,7 +78,7 @@ test "a card that someone else punched follows the model" (
   some_positions: List<Position>,
   moods: List<Mood>,
 ) {
-  for start in [Card.from_holes(Holes.at(some_positions)), card_with_only(some_positions)] {
+  for start in [card_with(some_positions), card_with_all_but(some_positions)] {
     var card = copy start
     for mood in moods { expect_write_follows_model(edit card, mood) }
   }
@@ -91,14 +87,14 @@ test "a card that someone else punched follows the model" (
 test "a blank card takes any mood with one hole, and a full card only its own" {
   expect Card.new().wear()
     == Wear { punched: 0, unpunched: 63, refused_moods: 0, most_holes_next: 1 }
-  expect card_with_only([]).wear()
+  expect card_with_all_but([]).wear()
     == Wear { punched: 63, unpunched: 0, refused_moods: 63, most_holes_next: 0 }
 }
 
 test "wear depends on which positions are left" {
-  expect card_with_only([1, 2, 4, 8, 16, 32]).wear()
+  expect card_with_all_but([1, 2, 4, 8, 16, 32]).wear()
     == Wear { punched: 57, unpunched: 6, refused_moods: 0, most_holes_next: 6 }
-  expect card_with_only([1, 2, 3, 4, 5, 6]).wear()
+  expect card_with_all_but([1, 2, 3, 4, 5, 6]).wear()
     == Wear { punched: 57, unpunched: 6, refused_moods: 56, most_holes_next: 2 }
 }
 
@@ -108,7 +104,7 @@ test "wear agrees with the model on cards with any number of holes" {
   for _ in 0..20 {
     unpunched = rng.sample(all_positions, size)
     counts = model.fewest_counts(unpunched).filter_map(count => count)
-    wear = card_with_only(unpunched).wear()
+    wear = card_with_all_but(unpunched).wear()
     expect wear.punched == 63 - size and wear.unpunched == size
     expect wear.refused_moods == 64 - counts.size and wear.most_holes_next == counts.max()
   }
@@ -162,11 +158,11 @@ test "some moods wear out a blank card in 21 visits" {
 
 test "a card with 31 holes takes any mood with two more, but one with 32 may refuse" {
   var rng = random.new(each(0..200))
-  wear = Card.from_holes(Holes.at(rng.sample(all_positions, 31))).wear()
+  wear = card_with(rng.sample(all_positions, 31)).wear()
   expect wear.refused_moods == 0 and wear.most_holes_next == 2
 
-  expect card_with_only(all_positions[..32]).wear().refused_moods == 0
-  expect card_with_only(all_positions[..31]).wear().refused_moods == 32
+  expect card_with_all_but(all_positions[..32]).wear().refused_moods == 0
+  expect card_with_all_but(all_positions[..31]).wear().refused_moods == 32
 }
 
 test "a write or replace keeps a card that takes the mood" {
@@ -177,8 +173,8 @@ test "a write or replace keeps a card that takes the mood" {
 }
 
 test "a full card is kept for its own mood, and replaced for another" {
-  var card = card_with_only([])
-  expect card.write_or_replace(0) == :kept(Holes.at([])) and card == card_with_only([])
+  var card = card_with_all_but([])
+  expect card.write_or_replace(0) == :kept(Holes.at([])) and card == card_with_all_but([])
   expect card.write_or_replace(9) == :replaced(Holes.at([9]))
   expect card.holes.positions() == [9] and card.mood() == 9
   expect card.wear() == Wear { punched: 1, unpunched: 62, refused_moods: 0, most_holes_next: 2 }
@@ -186,13 +182,13 @@ test "a full card is kept for its own mood, and replaced for another" {
 }
 
 test "a card with one position left is kept just for the mood that it gives" {
-  var card = card_with_only([5]), other = card_with_only([5])
+  var card = card_with_all_but([5]), other = card_with_all_but([5])
   expect card.write_or_replace(0) == :kept(Holes.at([5]))
   expect other.write_or_replace(7) == :replaced(Holes.at([7]))
 }
 
 test "a card is kept until its last three positions are used, and then replaced" {
-  var card = card_with_only([1, 2, 3])
+  var card = card_with_all_but([1, 2, 3])
   expect card.mood() == 0
   expect card.wear() == Wear { punched: 60, unpunched: 3, refused_moods: 60, most_holes_next: 1 }
   expect card.write_or_replace(3) == :kept(Holes.at([3]))
@@ -201,25 +197,16 @@ test "a card is kept until its last three positions are used, and then replaced"
 }
 
 test "a card is kept for six holes, where a fresh one would take none" {
-  var card = card_with_only([1, 2, 4, 8, 16, 32])
+  var card = card_with_all_but([1, 2, 4, 8, 16, 32])
   expect card.write_or_replace(0) == :kept(Holes.at([1, 2, 4, 8, 16, 32]))
 }
 
 // The labels 1 to 63 cancel out, so punching all that's left always gives mood 0.
 test "a plain card is never replaced for mood 0" (some_positions: List<Position>) {
-  for start in [Card.from_holes(Holes.at(some_positions)), card_with_only(some_positions)] {
+  for start in [card_with(some_positions), card_with_all_but(some_positions)] {
     var card = copy start
     expect card.write_or_replace(0) is :kept(_)
   }
-}
-
-// Returns the holes that a write should punch, or none if it should be refused.
-fn model_write(punched: [Position], mood: Mood) -> Holes? {
-  unpunched = all_positions.filter(position => not punched.has(position))
-  difference = model.xor_of(punched) ^ mood
-  fewest = try model.fewest_counts(unpunched)[difference]
-  subset = model.first_subset(unpunched, fewest, difference) else panic("the model counted one")
-  Holes.at(subset.map(label => Position(label)))
 }
 
 test "a write or replace follows the model, through several cards" {
@@ -228,10 +215,12 @@ test "a write or replace follows the model, through several cards" {
     mood = rng.below(64)
     before = card.holes.positions()
     written = card.write_or_replace(mood)
-    if model_write(before, mood) is some(added) {
-      expect written == :kept(added) and card.holes == Holes.at(before + added.positions())
+    if model.to_punch(:plain, before, mood) is some(added) {
+      expect written is :kept(holes) and holes.positions() == added
+      expect card == card_with(before + added.map(label => Position(label)))
     } else {
-      expect written == :replaced(card.holes) and card.holes == model_write([], mood)
+      expect written == :replaced(card.holes)
+      expect card.holes.positions() == model.to_punch(:plain, [], mood)
       replacements += 1
     }
   }
