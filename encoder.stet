@@ -2,7 +2,8 @@
 // or an odd number of them.
 //
 // There are only 64 differences, so this searches those, breadth first, and not the subsets of the
-// labels. Each level of the search is one word.
+// labels. A level of the search is the set of differences that some number of labels or fewer can
+// make, which fits in one word. That number is the level's depth.
 
 part proofs/encoder, proofs/parity, proofs/span, proofs/ties
 
@@ -19,9 +20,9 @@ pub fn Parity.allows(self, count: Int) -> Bool {
   }
 }
 
-// The parity of the sets at a level of the search. If parity matters, the levels alternate.
-fn Parity.at_level(self, level: Int) -> Parity {
-  if self is :either { :either } else if level % 2 == 0 { :even } else { :odd }
+// The parity of the sets at a depth of the search. If parity matters, the levels alternate.
+fn Parity.at_depth(self, depth: Int) -> Parity {
+  if self is :either { :either } else if depth % 2 == 0 { :even } else { :odd }
 }
 
 // Among seven labels of six bits, some always cancel out, so a smallest set has at most six. Among
@@ -92,63 +93,90 @@ pub inline fn fewest_labels(
   if difference == 0 and parity.allows(0) { return 0 }
   if labels.has(available, difference) and parity.allows(1) { return labels.only(difference) }
 
-  // within[n] is the set of differences that n labels or fewer can make, with that level's parity.
-  var within = [labels.only(0); labels.width + 1]
-  within[1] = with_no_labels(parity.at_level(1)) | available
-  var count = 2
-  while not parity.allows(count) or first_steps(available, difference, within[count - 1]) == 0 {
-    invariant 2 <= count <= parity.max_labels()
-    invariant every n in 0..count { is_level(available, n, within[n], parity.at_level(n)) }
+  search = try search_levels(available, difference, parity)
+  walk_back(search, available, difference, parity)
+}
+
+// A difference takes `count` labels. For each depth below that, `levels` has the level.
+data Search { count: Int, levels: [LabelSet; labels.width + 1] }
+
+// True if the first `count` levels are right, each with the parity of its depth.
+spec fn are_levels(available: LabelSet, count: Int, levels: [LabelSet], parity: Parity) -> Bool {
+  count <= levels.size and every depth in 0..count {
+    is_level(available, depth, levels[depth], parity.at_depth(depth))
+  }
+}
+
+// True if the levels are right, and `count` labels make `difference`, though one fewer don't.
+spec fn Search.has_found(self, available: LabelSet, difference: Label, parity: Parity) -> Bool {
+  2 <= @count <= parity.max_labels()
+    and parity.allows(@count)
+    and are_levels(available, @count, @levels, parity)
+    and can_make(available, @count, difference, parity)
+    and not can_make(available, @count - 1, difference, parity)
+}
+
+// Builds levels until `difference` is one label away from the last, or returns none if it never is.
+inline fn search_levels(available: LabelSet, difference: Label, parity: Parity) -> Search? {
+  proved require not can_make(available, 1, difference, parity)
+
+  claim if result is some(search) {
+    search.has_found(available, difference, parity)
+  } else {
+    every subset: LabelSet { not makes(available, subset, difference, parity) }
+  }
+
+  proof first_levels(available, parity)
+  proof max_labels_suffice(available, parity)
+
+  var levels = [labels.only(0); labels.width + 1], count = 2
+  levels[1] = with_no_labels(parity.at_depth(1)) | available
+  while not parity.allows(count) or first_steps(available, difference, levels[count - 1]) == 0 {
+    invariant 2 <= count <= parity.max_labels() and are_levels(available, count, levels, parity)
     invariant not can_make(available, count - 1, difference, parity)
 
-    proof if parity.allows(count) {
-      has_first_step(available, count - 1, within[count - 1], difference, parity)
-    }
-
-    proof level_without_sets(available, count, parity)
-    proof max_labels_suffice(available, parity)
+    proof search_step(available, difference, count, levels[count - 1], parity)
     if count == parity.max_labels() { return none }
-    within[count] = with_one_more(within[count - 1], available, parity.at_level(count))
-    proof next_level(available, count - 1, within[count - 1], within[count], parity.at_level(count))
+    levels[count] = with_one_more(levels[count - 1], available, parity.at_depth(count))
     count += 1
   }
 
-  prove parity.allows(count)
-  proof has_first_step(available, count - 1, within[count - 1], difference, parity)
+  proof search_step(available, difference, count, levels[count - 1], parity)
+  Search { count, levels }
+}
 
-  // No label is picked twice, since the two would cancel out and leave a smaller set.
-  proof nothing_chosen_leads(available, difference, count)
+// Goes from `difference` down through the levels to 0, by the lowest label that leads to each, and
+// returns those labels. None is picked twice, since the two would cancel out and leave a smaller
+// set.
+inline fn walk_back(
+  search: Search,
+  available: LabelSet,
+  difference: Label,
+  parity: Parity,
+) -> LabelSet {
+  proved require search.has_found(available, difference, parity)
+
+  claim makes(available, result, difference, parity) and result.count_ones() == search.count
+  claim wins_ties(available, difference, result)
+
+  proof nothing_chosen_leads(available, difference, search.count)
+
   var chosen: LabelSet = 0, rest = difference
-  for level in reverse 0..count {
+  for depth in reverse 0..search.count {
     invariant (chosen & ~available) == 0 and (labels.xor_all(chosen) ^ rest) == difference
-    invariant chosen.count_ones() == count - level
-    invariant can_make(available, level, rest, parity.at_level(level))
-    invariant leads(available, difference, count, chosen)
+    invariant chosen.count_ones() == search.count - depth
+    invariant can_make(available, depth, rest, parity.at_depth(depth))
+    invariant leads(available, difference, search.count, chosen)
 
-    proof steps_are_left(available, difference, count, chosen, rest, level, parity)
-    proof has_first_step(available, level, within[level], rest, parity.at_level(level + 1))
-    steps = first_steps(available, rest, within[level])
-    label = labels.lowest(steps) else panic("each level is one label away from the one before")
-    proof lowest_step_leads(
-      available,
-      difference,
-      count,
-      chosen,
-      rest,
-      level,
-      within[level],
-      label,
-      parity,
-    )
-    proof labels.xor_all_is_exclusive_or(chosen, label)
-    prove labels.has(available, label) and labels.has(within[level], label ^ rest)
-    prove can_make(available, level, label ^ rest, parity.at_level(level))
-    proof labels.count_after_flip(chosen, label)
+    level = search.levels[depth]
+    proof walk_step(available, difference, search.count, chosen, rest, depth, level, parity)
+    label = labels.lowest(first_steps(available, rest, level))
+      else panic("each level is one label away from the one before")
     chosen ^= labels.only(label)
     rest ^= label
   }
 
-  prove rest == 0
+  prove rest == 0 by { empty_level(available, parity.at_depth(0)) }
   proof leader_wins_ties(available, difference, chosen)
   chosen
 }
@@ -185,14 +213,14 @@ pub fn reach(available: LabelSet, parity: Parity) -> Reach {
   var found = Reach { differences: with_no_labels(parity), most_labels: 0 }, level = labels.only(0)
   for count in 1..parity.max_labels() + 1 {
     // Each turn moves the search on by one level.
-    invariant is_level(available, count - 1, level, parity.at_level(count - 1))
+    invariant is_level(available, count - 1, level, parity.at_depth(count - 1))
     invariant is_level(available, count - 1, found.differences, parity)
     invariant is_level(available, found.most_labels, found.differences, parity)
     invariant 0 <= found.most_labels < count and needs_most_labels(available, found, parity)
 
     spec before = level
-    level = with_one_more(level, available, parity.at_level(count))
-    proof next_level(available, count - 1, before, level, parity.at_level(count))
+    level = with_one_more(level, available, parity.at_depth(count))
+    proof next_level(available, count - 1, before, level, parity.at_depth(count))
     proof level_without_sets(available, count, parity)
     if not parity.allows(count) { continue }
 
@@ -236,7 +264,7 @@ fn with_one_more(reached: LabelSet, available: LabelSet, parity: Parity) -> Labe
     proof near_with_one_more(reached, available & ~untried, label, parity)
     prove (available & ~(untried & (untried - 1))) == ((available & ~untried) | labels.only(label))
     wider |= labels.xor_each(reached, label)
-    untried &= untried - 1
+    untried &= untried - 1  // This clears the lowest bit that's set, which takes `label` out.
   }
 
   wider

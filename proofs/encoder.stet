@@ -162,23 +162,55 @@ proof fn next_level(
   }
 }
 
+// One turn of `search_levels`: its test says whether `count` labels make the difference, and the
+// level that it builds next is right.
+proof fn search_step(
+  available: LabelSet,
+  difference: Label,
+  count: Int,
+  level: LabelSet,
+  parity: Parity,
+) {
+  require 1 <= count <= 64, is_level(available, count - 1, level, parity.at_depth(count - 1))
+  require not can_make(available, count - 1, difference, parity)
+
+  claim can_make(available, count, difference, parity)
+    == (parity.allows(count) and first_steps(available, difference, level) != 0)
+  claim is_level(
+    available,
+    count,
+    with_one_more(level, available, parity.at_depth(count)),
+    parity.at_depth(count),
+  )
+
+  labels.xor_all_is_exclusive_or(0, 0)
+  can_make_by(available, count - 1, 0, parity)
+  if parity.allows(count) {
+    has_first_step(available, count - 1, level, difference, parity)
+  }
+
+  level_without_sets(available, count, parity)
+  wider = with_one_more(level, available, parity.at_depth(count))
+  next_level(available, count - 1, level, wider, parity.at_depth(count))
+}
+
 proof fn first_levels(available: LabelSet, parity: Parity) {
   claim every difference in 0..64 { not can_make(available, -1, difference, parity) }
   claim is_level(available, 0, with_no_labels(parity), parity)
-  claim is_level(available, 0, labels.only(0), parity.at_level(0))
-  claim is_level(available, 1, with_no_labels(parity.at_level(1)) | available, parity.at_level(1))
+  claim is_level(available, 0, labels.only(0), parity.at_depth(0))
+  claim is_level(available, 1, with_no_labels(parity.at_depth(1)) | available, parity.at_depth(1))
   claim if parity is :even { adds_nothing(available, 1, parity) }
 
-  empty_level(available, parity.at_level(0))
-  singles = with_no_labels(parity.at_level(1)) | available
+  empty_level(available, parity.at_depth(0))
+  singles = with_no_labels(parity.at_depth(1)) | available
   prove every difference in 0..64 {
     labels.has(singles, difference)
-      == is_near(labels.only(0), available, difference, parity.at_level(1))
+      == is_near(labels.only(0), available, difference, parity.at_depth(1))
   } by {
-    near_nothing(available, difference, parity.at_level(1))
+    near_nothing(available, difference, parity.at_depth(1))
   }
 
-  next_level(available, 0, labels.only(0), singles, parity.at_level(1))
+  next_level(available, 0, labels.only(0), singles, parity.at_depth(1))
 }
 
 proof fn near_nothing(available: LabelSet, difference: Label, parity: Parity) {
@@ -327,15 +359,15 @@ proof fn steps_are_left(
   count: Int,
   chosen: LabelSet,
   rest: Label,
-  level: Int,
+  depth: Int,
   parity: Parity,
 ) {
-  require 0 <= level < count <= 64,
+  require 0 <= depth < count <= 64,
     parity.allows(count),
     not can_make(available, count - 1, difference, parity)
   require (chosen & ~available) == 0,
     (labels.xor_all(chosen) ^ rest) == difference,
-    chosen.count_ones() == count - level - 1
+    chosen.count_ones() == count - depth - 1
 
-  claim needs_labels(rest, parity.at_level(level + 1))
+  claim needs_labels(rest, parity.at_depth(depth + 1))
 }

@@ -91,20 +91,20 @@ proof fn add_labels(
 
 proof fn member_is_step(
   available: LabelSet,
-  level: Int,
-  goals: LabelSet,
+  depth: Int,
+  level: LabelSet,
   subset: LabelSet,
   member: Label,
   parity: Parity,
 ) {
-  require is_level(available, level, goals, parity), labels.has(subset, member)
-  require (subset & ~available) == 0, subset.count_ones() == level + 1
+  require is_level(available, depth, level, parity), labels.has(subset, member)
+  require (subset & ~available) == 0, subset.count_ones() == depth + 1
   require parity.allows(subset.count_ones() - 1)
 
-  claim labels.has(first_steps(available, labels.xor_all(subset), goals), member)
+  claim labels.has(first_steps(available, labels.xor_all(subset), level), member)
 
   labels.xor_all_is_exclusive_or(subset, member)
-  can_make_by(available, level, subset ^ labels.only(member), parity)
+  can_make_by(available, depth, subset ^ labels.only(member), parity)
 }
 
 proof fn lead_is_kept(chosen: LabelSet, other: LabelSet, label: Label) {
@@ -154,25 +154,24 @@ proof fn new_label_leads(
   }
 }
 
-// One turn of the encoder's last loop. A label that was picked twice would give a smaller set than
-// the smallest.
+// A label that was picked twice would give a smaller set than the smallest.
 proof fn lowest_step_leads(
   available: LabelSet,
   difference: Label,
   count: Int,
   chosen: LabelSet,
   rest: Label,
-  level: Int,
-  goals: LabelSet,
+  depth: Int,
+  level: LabelSet,
   label: Label,
   parity: Parity,
 ) {
   require leads(available, difference, count, chosen),
     not can_make(available, count - 1, difference, parity)
   require (chosen & ~available) == 0, (labels.xor_all(chosen) ^ rest) == difference
-  require 0 <= level < count <= 64, chosen.count_ones() == count - level - 1, parity.allows(count)
-  require is_level(available, level, goals, parity.at_level(level))
-  require labels.lowest(first_steps(available, rest, goals)) == label
+  require 0 <= depth < count <= 64, chosen.count_ones() == count - depth - 1, parity.allows(count)
+  require is_level(available, depth, level, parity.at_depth(depth))
+  require labels.lowest(first_steps(available, rest, level)) == label
 
   claim not labels.has(chosen, label)
   claim leads(available, difference, count, chosen ^ labels.only(label))
@@ -180,11 +179,47 @@ proof fn lowest_step_leads(
   next = chosen ^ labels.only(label)
   labels.xor_all_is_exclusive_or(chosen, label)
   labels.count_after_flip(chosen, label)
-  add_labels(available, level, label ^ rest, next, parity.at_level(level))
+  add_labels(available, depth, label ^ rest, next, parity.at_depth(depth))
   prove ((label ^ rest) ^ labels.xor_all(next)) == difference
-  prove level + next.count_ones() >= count
+  prove depth + next.count_ones() >= count
   prove (difference ^ labels.xor_all(chosen)) == rest
-  new_label_leads(available, difference, count, chosen, goals, label, parity.at_level(level))
+  new_label_leads(available, difference, count, chosen, level, label, parity.at_depth(depth))
+}
+
+// One turn of `walk_back`: there's a label to take, and taking it keeps the loop's invariants.
+proof fn walk_step(
+  available: LabelSet,
+  difference: Label,
+  count: Int,
+  chosen: LabelSet,
+  rest: Label,
+  depth: Int,
+  level: LabelSet,
+  parity: Parity,
+) {
+  require leads(available, difference, count, chosen),
+    not can_make(available, count - 1, difference, parity)
+  require (chosen & ~available) == 0, (labels.xor_all(chosen) ^ rest) == difference
+  require 0 <= depth < count <= 64, chosen.count_ones() == count - depth - 1, parity.allows(count)
+  require is_level(available, depth, level, parity.at_depth(depth))
+  require can_make(available, depth + 1, rest, parity.at_depth(depth + 1))
+
+  claim labels.lowest(first_steps(available, rest, level)) is some(label)
+    and labels.has(available, label)
+    and (labels.xor_all(chosen ^ labels.only(label)) ^ (rest ^ label)) == difference
+    and (chosen ^ labels.only(label)).count_ones() == count - depth
+    and can_make(available, depth, rest ^ label, parity.at_depth(depth))
+    and leads(available, difference, count, chosen ^ labels.only(label))
+
+  steps_are_left(available, difference, count, chosen, rest, depth, parity)
+  has_first_step(available, depth, level, rest, parity.at_depth(depth + 1))
+  if labels.lowest(first_steps(available, rest, level)) is some(label) {
+    lowest_step_leads(available, difference, count, chosen, rest, depth, level, label, parity)
+    labels.xor_all_is_exclusive_or(chosen, label)
+    prove labels.has(available, label) and labels.has(level, label ^ rest)
+    prove can_make(available, depth, label ^ rest, parity.at_depth(depth))
+    labels.count_after_flip(chosen, label)
+  }
 }
 
 proof fn leader_wins_ties(available: LabelSet, difference: Label, chosen: LabelSet) {
