@@ -1,6 +1,6 @@
 // Simulates a million visits with random moods, and compares the cards that they use with cards
 // that spend a fresh field on every visit. Then it runs the same moods on checked cards.
-import petcard { Card, CheckedCard, Damaged, Holes, Mood, Refused }
+import petcard { Card, CheckedCard, Damaged, Mood, Written }
 import random
 
 const visit_count = 1_000_000
@@ -13,18 +13,18 @@ data Totals { cards: Int = 1, holes: Int = 0, shortest_life: Int? = none, misrea
 
 // What a booth needs of either kind of card.
 trait PetCard {
-  write_mood(edit self, mood: Mood) -> Holes fails Damaged | Refused
-  reads_as(self, mood: Mood) -> Bool
+  visit(edit self, mood: Mood) -> Written fails Damaged
+  has_mood(self, mood: Mood) -> Bool
 }
 
 Card is PetCard {
-  fn write_mood(edit self, mood: Mood) -> Holes { @write(mood) }
-  fn reads_as(self, mood: Mood) -> Bool { @mood() == mood }
+  fn visit(edit self, mood: Mood) -> Written { @write_or_replace(mood) }
+  fn has_mood(self, mood: Mood) -> Bool { @mood() == mood }
 }
 
 CheckedCard is PetCard {
-  fn write_mood(edit self, mood: Mood) -> Holes { @write(mood) }
-  fn reads_as(self, mood: Mood) -> Bool {
+  fn visit(edit self, mood: Mood) -> Written { @write_or_replace(mood) }
+  fn has_mood(self, mood: Mood) -> Bool {
     (@mood() == mood) catch Damaged(_) { false }
   }
 }
@@ -33,17 +33,19 @@ fn simulate_visits<Kind: PetCard + Copy>(blank: Kind, visits: Int, seed: Int) ->
   var rng = random.new(seed), totals = Totals {}, card = copy blank, life = 0
   for _ in 0..visits {
     mood = rng.below(petcard.mood_count)
-    new_holes = card.write_mood(mood) catch Refused(_) {
-      // The booth replaces a refused card, and writes the mood on the new one.
-      totals.cards += 1
-      totals.shortest_life = min(totals.shortest_life else life, life)
-      (card, life) = (blank, 0)
-      card.write_mood(mood)
+    new_holes = match card.visit(mood) {
+      :kept(holes) => holes
+      :replaced(holes) => {
+        totals.cards += 1
+        totals.shortest_life = min(totals.shortest_life else life, life)
+        life = 0
+        holes
+      }
     }
 
     life += 1
     totals.holes += new_holes.count()
-    if not card.reads_as(mood) { totals.misreads += 1 }
+    if not card.has_mood(mood) { totals.misreads += 1 }
   }
 
   totals
