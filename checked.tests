@@ -112,6 +112,14 @@ test "a card that's turned around goes unnoticed, even if it's read again" {
   expect turned_around(seen) == card_with([1, 4, 50, 63]) and turned_around(seen).mood() == 8
 }
 
+test "a reader that sees no holes takes the card for a blank one" {
+  var seen = card_with([])
+  expect seen.is_sound() and seen.write(12).positions() == [1, 13]
+
+  // The card really had holes 2 and 7.
+  expect card_with([2, 7, 1, 13]).mood() == 9
+}
+
 test "a jam after an even number of holes goes unnoticed, and a write can finish it" {
   jammed = card_with_all_but([4, 8, 16, 32, 63])
   expect jammed.is_sound() and jammed.mood() == 3 and wear_numbers(jammed) == (58, 5, 48, 4)
