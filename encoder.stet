@@ -132,6 +132,7 @@ inline fn search_levels(available: LabelSet, difference: Label, parity: Parity) 
   var levels = [labels.only(0); labels.width + 1], count = 2
   levels[1] = with_no_labels(parity.at_depth(1)) | available
   while not parity.allows(count) or first_steps(available, difference, levels[count - 1]) == 0 {
+    // The levels so far are right, and the difference takes at least `count` labels.
     invariant 2 <= count <= parity.max_labels() and are_levels(available, count, levels, parity)
     invariant not can_make(available, count - 1, difference, parity)
 

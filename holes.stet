@@ -74,7 +74,6 @@ fn Holes.wear(self, kind: Kind) -> Wear {
   proof reach_counts_moods(kind, self, reach)
   proof reach_finds_costliest_mood(kind, self, reach)
   proof moods_are_differences(kind, self, position_count)
-  proof moods_are_differences(kind, self, reach.most_labels)
   proof moods_are_differences(kind, self, reach.most_labels - 1)
   Wear {
     punched: @count(),

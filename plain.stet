@@ -143,6 +143,5 @@ pub fn Card.wear(self) -> Wear {
 
   // A plain card never refuses every mood, since it can keep its own.
   prove @would_give(Holes { bits: 0 }, @mood())
-  prove @can_give(@mood())
   @holes.wear(:plain)
 }

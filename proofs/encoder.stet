@@ -184,12 +184,10 @@ proof fn search_step(
   )
 
   labels.xor_all_is_exclusive_or(0, 0)
-  can_make_by(available, count - 1, 0, parity)
   if parity.allows(count) {
     has_first_step(available, count - 1, level, difference, parity)
   }
 
-  level_without_sets(available, count, parity)
   wider = with_one_more(level, available, parity.at_depth(count))
   next_level(available, count - 1, level, wider, parity.at_depth(count))
 }
@@ -260,9 +258,7 @@ pub proof fn a_pair_suffices(available: LabelSet, difference: Label) {
   labels.xor_each_keeps_count(available, difference)
 
   // Two sets of 33 labels out of 64 have to overlap.
-  prove if available.count_ones() >= 33 { (available & partners) != 0 } by {
-    labels.count_union(available, partners)
-  }
+  prove if available.count_ones() >= 33 { (available & partners) != 0 }
 
   if labels.lowest(available & partners) is some(label) {
     first_levels(available, :even)

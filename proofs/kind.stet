@@ -46,7 +46,6 @@ proof fn mood_is_difference(kind: Kind, punched: Holes, mood: Mood, limit: Int) 
     }
   } by {
     holes_are_labels(kind, punched, added, mood)
-    encoder.can_make_by(punched.unpunched(), limit, added.bits, kind.parity_needed(punched))
   }
 }
 
@@ -77,7 +76,6 @@ proof fn fewest_labels_are_best(kind: Kind, punched: Holes, added: Holes, mood: 
     }
   } by {
     holes_are_labels(kind, punched, other, mood)
-    encoder.can_make_by(punched.unpunched(), added.bits.count_ones() - 1, other.bits, parity)
     prove encoder.makes(punched.unpunched(), other.bits, difference, :either)
   }
 }
@@ -90,5 +88,4 @@ proof fn two_holes_suffice(kind: Kind, punched: Holes, mood: Mood) {
   difference = labels.xor_all(punched.bits) ^ mood
   encoder.two_labels_suffice(punched.unpunched(), difference)
   encoder.a_pair_suffices(punched.unpunched(), difference)
-  prove punched.unpunched().count_ones() == 63 - punched.count()
 }

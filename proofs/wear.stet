@@ -62,7 +62,6 @@ proof fn reach_finds_costliest_mood(kind: Kind, punched: Holes, reach: encoder.R
     }
   } by {
     costliest = labels.xor_all(punched.bits) ^ difference
-    prove (labels.xor_all(punched.bits) ^ costliest) == difference
     reach_has_mood(kind, punched, reach, costliest)
   }
 }
