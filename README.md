@@ -11,8 +11,8 @@ whose labels make up the difference. If no set of them does, the card refuses th
 There are two kinds of card, and a fair chooses one for all its booths:
 - A plain `Card` believes whatever holes it has. It lasts at least 17 visits, and about 41 if the
   moods are random.
-- A `CheckedCard` notices one stray or missing hole. It lasts at least 16 visits, and about 27 if the
-  moods are random.
+- A `CheckedCard` notices one stray or missing hole. It lasts at least 16 visits, and about 27 if
+  the moods are random.
 
 A card that spent a fresh six-position field on every visit would last only 10. Read
 [the limits of the cards](#the-limits-of-the-cards) before you choose.
@@ -116,8 +116,8 @@ fn main() {
 ```
 
 ## The calls
-Both kinds of card have these calls. On a damaged card, `mood`, `write` and `write_or_replace` always
-fail with `Damaged`.
+Both kinds of card have these calls. On a damaged card, `mood`, `write` and `write_or_replace`
+always fail with `Damaged`.
 
 | Call | What it does |
 |-|-|
@@ -195,8 +195,8 @@ Writing, and repairing a checked card:
 - It punches the fewest remaining positions that make the card read as the mood. Of several equally
   small sets, it punches the one with the lowest position, then the next lowest, and so on.
 - Writing the mood that a card already reads as is never refused, and punches nothing.
-- A mood is refused only if no set of the remaining positions, of any size, would do, and the refusal
-  names that mood. After a refusal or a report of damage, the card is unchanged.
+- A mood is refused only if no set of the remaining positions, of any size, would do, and the
+  refusal names that mood. After a refusal or a report of damage, the card is unchanged.
 - `holes_needed`, `holes_to_write` and `holes_to_repair` say just what the call would punch, or that
   it would fail.
 
@@ -220,8 +220,8 @@ Wear:
 - A blank plain card takes any 17 moods, and a blank checked card any 16, so both outlast a
   fresh-field card's 10. The holes that those writes punch are never taken for damage.
 - All four numbers of `wear()` are exact. So if `refused_moods` is 0, the next write succeeds, and
-  that write never punches more than `most_holes_next`. On a damaged card, the same goes for the next
-  repair.
+  that write never punches more than `most_holes_next`. On a damaged card, the same goes for the
+  next repair.
 
 Running:
 - No call panics, given moods and positions that are in range.
