@@ -94,11 +94,23 @@ pub inline fn fewest_labels(
   if labels.has(available, difference) and parity.allows(1) { return labels.only(difference) }
 
   search = try search_levels(available, difference, parity)
-  walk_back(search, available, difference, parity)
+  walk_back(search)
 }
 
-// A difference takes `count` labels. For each depth below that, `levels` has the level.
-data Search { count: Int, levels: [LabelSet; labels.width + 1] }
+// A search that found its difference. For each depth below `count`, `levels` has the level.
+type Search {
+  available: LabelSet,
+  difference: Label,
+  parity: Parity,
+  count: Int,
+  levels: [LabelSet; labels.width + 1],
+}
+  claim 2 <= @count <= @parity.max_labels() and @parity.allows(@count)
+  claim are_levels(@available, @count, @levels, @parity)
+
+  // The difference takes exactly `count` labels.
+  claim can_make(@available, @count, @difference, @parity)
+  claim not can_make(@available, @count - 1, @difference, @parity)
 
 // True if the first `count` levels are right, each with the parity of its depth.
 spec fn are_levels(available: LabelSet, count: Int, levels: [LabelSet], parity: Parity) -> Bool {
@@ -107,21 +119,14 @@ spec fn are_levels(available: LabelSet, count: Int, levels: [LabelSet], parity: 
   }
 }
 
-// True if the levels are right, and `count` labels make `difference`, though one fewer don't.
-spec fn Search.has_found(self, available: LabelSet, difference: Label, parity: Parity) -> Bool {
-  2 <= @count <= parity.max_labels()
-    and parity.allows(@count)
-    and are_levels(available, @count, @levels, parity)
-    and can_make(available, @count, difference, parity)
-    and not can_make(available, @count - 1, difference, parity)
-}
-
 // Builds levels until `difference` is one label away from the last, or returns none if it never is.
 inline fn search_levels(available: LabelSet, difference: Label, parity: Parity) -> Search? {
-  proved require not can_make(available, 1, difference, parity)
+  // The search starts at two labels.
+  require not (difference == 0 and parity.allows(0))
+  require not (labels.has(available, difference) and parity.allows(1))
 
   claim if result is some(search) {
-    search.has_found(available, difference, parity)
+    search.available == available and search.difference == difference and search.parity == parity
   } else {
     every subset: LabelSet { not makes(available, subset, difference, parity) }
   }
@@ -143,35 +148,29 @@ inline fn search_levels(available: LabelSet, difference: Label, parity: Parity) 
   }
 
   proof search_step(available, difference, count, levels[count - 1], parity)
-  Search { count, levels }
+  Search { available, difference, parity, count, levels }
 }
 
 // Goes from `difference` down through the levels to 0, by the lowest label that leads to each, and
 // returns those labels. None is picked twice, since the two would cancel out and leave a smaller
 // set.
-inline fn walk_back(
-  search: Search,
-  available: LabelSet,
-  difference: Label,
-  parity: Parity,
-) -> LabelSet {
-  proved require search.has_found(available, difference, parity)
+inline fn walk_back(search: Search) -> LabelSet {
+  claim makes(search.available, result, search.difference, search.parity)
+  claim result.count_ones() == search.count
+    and wins_ties(search.available, search.difference, result)
 
-  claim makes(available, result, difference, parity) and result.count_ones() == search.count
-  claim wins_ties(available, difference, result)
-
-  proof nothing_chosen_leads(available, difference, search.count)
+  Search { available, difference, parity, count, levels } = search
+  proof nothing_chosen_leads(available, difference, count)
 
   var chosen: LabelSet = 0, rest = difference
-  for depth in reverse 0..search.count {
+  for depth in reverse 0..count {
     invariant (chosen & ~available) == 0 and (labels.xor_all(chosen) ^ rest) == difference
-    invariant chosen.count_ones() == search.count - depth
+    invariant chosen.count_ones() == count - depth
     invariant can_make(available, depth, rest, parity.at_depth(depth))
-    invariant leads(available, difference, search.count, chosen)
+    invariant leads(available, difference, count, chosen)
 
-    level = search.levels[depth]
-    proof walk_step(available, difference, search.count, chosen, rest, depth, level, parity)
-    label = labels.lowest(first_steps(available, rest, level))
+    proof walk_step(available, difference, count, chosen, rest, depth, levels[depth], parity)
+    label = labels.lowest(first_steps(available, rest, levels[depth]))
       else panic("each level is one label away from the one before")
     chosen ^= labels.only(label)
     rest ^= label
