@@ -245,6 +245,7 @@ Running:
 ## What's only tested
 - The wording of a refusal, and of a report of damage.
 - The examples on this page, which test/readme.sh runs.
+- That a program which says `must not panic` can use the package, which test/caller.sh tries.
 - The demo and the simulation, and so the figures for random moods. The time is only measured.
 
 Writes, replacements, repairs and wear are also compared with a slow model (model.tests), which uses
